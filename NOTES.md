@@ -1,0 +1,21 @@
+# Notes
+
+## Open questions
+- **Which of two records with the same key gets in?** The spec says to hold back "just enough", so
+  the first one that has nothing else wrong with it is accepted, and references go to that one. If
+  they are really two different things, that is a guess, so a caller can ask for all of them to be
+  held back.
+- **Is a record whose key already exists an update or a duplicate?** It is held back as a duplicate,
+  and references go to the existing record. A caller who means an update leaves its key out.
+- **Can a record have a second unique key, such as an e-mail address?** No, it has at most one key,
+  which may be made of several parts. With two, finding the fewest records to hold back is NP-hard.
+  A caller who finds such a clash marks the record as invalid.
+
+## Rules that must always hold
+1. No reference in my import dangles: each one that an accepted record keeps leads to an accepted
+   or an existing record.
+2. Nothing that I marked as invalid gets in, and no key ends up on two records.
+3. Every record that I supply comes back exactly once, as accepted or as held back.
+4. No more is held back than has to be. In particular, a sound loop gets in whole.
+5. A link is cleared only if I made it optional and it leads nowhere, and I am told which.
+6. Every record that is held back has a true chain of causes, which ends at something I can mend.
