@@ -2,3 +2,54 @@
 // to leave a consistent import.
 
 pub module
+
+part src/groups, src/report
+
+// What the package needs to know of one record. For several kinds of record, make K a variant with
+// a case for each, so that customer 7 isn't taken for order 7.
+pub data Record<K: Key + Copy + Owned> {
+  // A record without a key can't be referred to, and is never a duplicate.
+  key: K?,
+  // Why the record is already known to be invalid, if it is.
+  problem: Text? = none,
+}
+
+// Decides which records can be imported beside those that have the `existing` keys.
+pub fn check<K: Key + Copy + Owned>(records: [Record<K>], existing: Set<K>) -> Report<K> {
+  groups = Groups.of(records)
+  var causes = records.map(record => own_fault(record, existing))
+  hold_later_duplicates(records, groups, edit causes)
+
+  var verdicts = List<Verdict<K>>()
+  for cause in take causes {
+    verdicts.push(if cause is some(found) { :held(found) } else { :accepted })
+  }
+
+  Report { verdicts }
+}
+
+// Finds what's wrong with a record whatever becomes of the others.
+fn own_fault<K: Key + Copy + Owned>(record: Record<K>, existing: Set<K>) -> Cause<K>? {
+  if record.problem is some(problem) { return :invalid(problem) }
+  if record.key is some(key) and existing.has(key) { return :exists(key) }
+  none
+}
+
+// Gives each key to the first record that has it and isn't held back.
+fn hold_later_duplicates<K: Key + Copy + Owned>(
+  records: [Record<K>],
+  groups: Groups<K>,
+  edit causes: [Cause<K>?],
+) {
+  var keepers = List<Size?>.filled(records.size, none)
+  for index, record in records {
+    key = record.key else continue
+    if causes[index] is not none { continue }
+    group = groups.of_record[index]
+    if keepers[group] is some(keeper) {
+      causes[index] = :duplicate(key, keeper)
+    } else {
+      keepers[group] = index
+    }
+  }
+}
