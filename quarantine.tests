@@ -1,4 +1,8 @@
-fn record(key: Int) -> Record<Int> { Record { key } }
+fn record(key: Int, requires: [Int] = []) -> Record<Int> {
+  Record { key, references: requires.map(to) }
+}
+
+fn to(target: Int) -> Reference<Int> { required("parent", target) }
 
 fn invalid(key: Int) -> Record<Int> { Record { key, problem: "bad" } }
 
@@ -30,4 +34,42 @@ type ShopKey = customer(Int) | order(Int)
 test "two kinds of record may use the same number" {
   records: List<Record<ShopKey>> = [Record { key: :customer(7) }, Record { key: :order(7) }]
   expect check(records, Set()).verdicts == [:accepted, :accepted]
+}
+
+test "a reference may lead to an earlier, a later or an existing record" {
+  expect verdicts([record(1, [2, 9]), record(2), record(3, [1])], [9])
+    == [:accepted, :accepted, :accepted]
+}
+
+test "a dangling reference holds its record back" {
+  expect verdicts([record(1, [2, 9]), record(2)]) == [:held(:dangling(to(9))), :accepted]
+}
+
+test "rejection spreads to the records that require one, and not to those that it requires" {
+  expect verdicts([record(1, [2]), record(2, [3, 4]), invalid(3), record(4)])
+    == [:held(:depends(to(2), 1)), :held(:depends(to(3), 2)), :held(:invalid("bad")), :accepted]
+}
+
+test "a sound loop is accepted together" {
+  expect verdicts([record(1, [2]), record(2, [1]), record(3, [3])])
+    == [:accepted, :accepted, :accepted]
+}
+
+test "a loop with one fault is held back together" {
+  expect verdicts([record(1, [2]), record(2, [3]), record(3, [1, 9])])
+    == [:held(:depends(to(2), 1)), :held(:depends(to(3), 2)), :held(:dangling(to(9)))]
+}
+
+test "a reference to an existing key doesn't depend on the batch's copy of it" {
+  expect verdicts([record(1), record(2, [1])], [1]) == [:held(:exists(1)), :accepted]
+}
+
+test "a key passes to its next record when rejection reaches the first" {
+  expect verdicts([record(1, [2]), invalid(2), record(1), record(3, [1])])
+    == [:held(:depends(to(2), 1)), :held(:invalid("bad")), :accepted, :accepted]
+}
+
+test "a key is lost when rejection reaches the last of its records" {
+  expect verdicts([record(1, [2]), invalid(2), invalid(1), record(3, [1])])[3]
+    == :held(:depends(to(1), 0))
 }

@@ -5,7 +5,7 @@ pub type Report<K: Key + Copy + Owned> { pub readonly verdicts: List<Verdict<K>>
 
 pub type Verdict<K: Key + Copy + Owned> = accepted | held(Cause<K>)
 
-// Why a record is held back. If several causes apply, it's given the first of them.
+// Why a record is held back.
 pub type Cause<K: Key + Copy + Owned> =
   // The caller said so.
   | invalid(problem: Text)
@@ -13,3 +13,7 @@ pub type Cause<K: Key + Copy + Owned> =
   | exists(key: K)
   // The record at the index `other` has its key.
   | duplicate(key: K, other: Size)
+  // It requires a key that's neither in the batch nor existing.
+  | dangling(reference: Reference<K>)
+  // It requires a key whose records are all held back. The first of them is at the index `other`.
+  | depends(reference: Reference<K>, other: Size)
