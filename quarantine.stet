@@ -16,11 +16,16 @@ pub data Record<K: Key + Copy + Owned> {
 }
 
 // A link to the record whose key is `target`. The `field` is the caller's own name for the link.
-pub data Reference<K: Key + Copy + Owned> { field: Text, target: K }
+pub data Reference<K: Key + Copy + Owned> { field: Text, target: K, is_required: Bool }
 
 // A link that its record can't be imported without.
 pub fn required<K: Key + Copy + Owned>(take field: Text, take target: K) -> Reference<K> {
-  Reference { field, target }
+  Reference { field, target, is_required: true }
+}
+
+// A link that may be cleared if it leads nowhere.
+pub fn optional<K: Key + Copy + Owned>(take field: Text, take target: K) -> Reference<K> {
+  Reference { field, target, is_required: false }
 }
 
 // Decides which records can be imported beside those that have the `existing` keys.
@@ -30,11 +35,14 @@ pub fn check<K: Key + Copy + Owned>(records: [Record<K>], existing: Set<K>) -> R
   spread(records, existing, groups, edit causes)
 
   // This comes last, so that a key isn't given to a record that then has to be held back.
-  hold_later_duplicates(records, groups, edit causes)
+  keepers = choose_keepers(records, groups, edit causes)
 
   var verdicts = List<Verdict<K>>()
-  for cause in take causes {
-    verdicts.push(if cause is some(found) { :held(found) } else { :accepted })
+  for index, record in records {
+    verdicts.push(match causes[index] {
+      some(cause) => :held(cause)
+      none => :accepted(links_to_clear(record, existing, groups, keepers))
+    })
   }
 
   Report { verdicts }
@@ -49,6 +57,7 @@ fn own_fault<K: Key + Copy + Owned>(
   if record.problem is some(problem) { return :invalid(problem) }
   if record.key is some(key) and existing.has(key) { return :exists(key) }
   for reference in record.references {
+    if not reference.is_required { continue }
     if not groups.of_key.has(reference.target) and not existing.has(reference.target) {
       return :dangling(reference)
     }
@@ -57,12 +66,13 @@ fn own_fault<K: Key + Copy + Owned>(
   none
 }
 
-// Gives each key to the first record that has it and isn't held back.
-fn hold_later_duplicates<K: Key + Copy + Owned>(
+// Gives each key to the first of its records that still stands, and holds back the later ones.
+// Returns the record that keeps each group's key.
+fn choose_keepers<K: Key + Copy + Owned>(
   records: [Record<K>],
   groups: Groups<K>,
   edit causes: [Cause<K>?],
-) {
+) -> List<Size?> {
   var keepers = List<Size?>.filled(records.size, none)
   for index, record in records {
     key = record.key else continue
@@ -74,4 +84,24 @@ fn hold_later_duplicates<K: Key + Copy + Owned>(
       keepers[group] = index
     }
   }
+
+  keepers
+}
+
+fn links_to_clear<K: Key + Copy + Owned>(
+  record: Record<K>,
+  existing: Set<K>,
+  groups: Groups<K>,
+  keepers: [Size?],
+) -> List<Cleared<K>> {
+  var cleared = List<Cleared<K>>()
+  for reference in record.references {
+    if reference.is_required or existing.has(reference.target) { continue }
+    match groups.of_key.get(reference.target) {
+      none => cleared.push(Cleared { reference, held: none })
+      some(group) => if keepers[group] is none { cleared.push(Cleared { reference, held: group }) }
+    }
+  }
+
+  cleared
 }

@@ -4,6 +4,8 @@ fn record(key: Int, requires: [Int] = []) -> Record<Int> {
 
 fn to(target: Int) -> Reference<Int> { required("parent", target) }
 
+fn maybe_to(target: Int) -> Reference<Int> { optional("friend", target) }
+
 fn invalid(key: Int) -> Record<Int> { Record { key, problem: "bad" } }
 
 fn verdicts(records: [Record<Int>], existing: [Int] = []) -> List<Verdict<Int>> {
@@ -13,46 +15,46 @@ fn verdicts(records: [Record<Int>], existing: [Int] = []) -> List<Verdict<Int>> 
 test "an empty batch has no verdicts" { expect verdicts([], [1]).is_empty() }
 
 test "an invalid record is held back with its problem" {
-  expect verdicts([record(1), invalid(2)]) == [:accepted, :held(:invalid("bad"))]
+  expect verdicts([record(1), invalid(2)]) == [:accepted([]), :held(:invalid("bad"))]
 }
 
 test "a record can't take an existing key" {
-  expect verdicts([record(1), record(2)], [1]) == [:held(:exists(1)), :accepted]
+  expect verdicts([record(1), record(2)], [1]) == [:held(:exists(1)), :accepted([])]
 }
 
 test "the first sound record with a key keeps it" {
   expect verdicts([invalid(1), record(1), record(1)])
-    == [:held(:invalid("bad")), :accepted, :held(:duplicate(1, 1))]
+    == [:held(:invalid("bad")), :accepted([]), :held(:duplicate(1, 1))]
 }
 
 test "records without keys aren't duplicates of each other" {
-  expect verdicts([Record { key: none }, Record { key: none }]) == [:accepted, :accepted]
+  expect verdicts([Record { key: none }, Record { key: none }]) == [:accepted([]), :accepted([])]
 }
 
 type ShopKey = customer(Int) | order(Int)
 
 test "two kinds of record may use the same number" {
   records: List<Record<ShopKey>> = [Record { key: :customer(7) }, Record { key: :order(7) }]
-  expect check(records, Set()).verdicts == [:accepted, :accepted]
+  expect check(records, Set()).verdicts == [:accepted([]), :accepted([])]
 }
 
 test "a reference may lead to an earlier, a later or an existing record" {
   expect verdicts([record(1, [2, 9]), record(2), record(3, [1])], [9])
-    == [:accepted, :accepted, :accepted]
+    == [:accepted([]), :accepted([]), :accepted([])]
 }
 
 test "a dangling reference holds its record back" {
-  expect verdicts([record(1, [2, 9]), record(2)]) == [:held(:dangling(to(9))), :accepted]
+  expect verdicts([record(1, [2, 9]), record(2)]) == [:held(:dangling(to(9))), :accepted([])]
 }
 
 test "rejection spreads to the records that require one, and not to those that it requires" {
   expect verdicts([record(1, [2]), record(2, [3, 4]), invalid(3), record(4)])
-    == [:held(:depends(to(2), 1)), :held(:depends(to(3), 2)), :held(:invalid("bad")), :accepted]
+    == [:held(:depends(to(2), 1)), :held(:depends(to(3), 2)), :held(:invalid("bad")), :accepted([])]
 }
 
 test "a sound loop is accepted together" {
   expect verdicts([record(1, [2]), record(2, [1]), record(3, [3])])
-    == [:accepted, :accepted, :accepted]
+    == [:accepted([]), :accepted([]), :accepted([])]
 }
 
 test "a loop with one fault is held back together" {
@@ -61,15 +63,40 @@ test "a loop with one fault is held back together" {
 }
 
 test "a reference to an existing key doesn't depend on the batch's copy of it" {
-  expect verdicts([record(1), record(2, [1])], [1]) == [:held(:exists(1)), :accepted]
+  expect verdicts([record(1), record(2, [1])], [1]) == [:held(:exists(1)), :accepted([])]
 }
 
 test "a key passes to its next record when rejection reaches the first" {
   expect verdicts([record(1, [2]), invalid(2), record(1), record(3, [1])])
-    == [:held(:depends(to(2), 1)), :held(:invalid("bad")), :accepted, :accepted]
+    == [:held(:depends(to(2), 1)), :held(:invalid("bad")), :accepted([]), :accepted([])]
 }
 
 test "a key is lost when rejection reaches the last of its records" {
   expect verdicts([record(1, [2]), invalid(2), invalid(1), record(3, [1])])[3]
     == :held(:depends(to(1), 0))
+}
+
+test "an optional link is cleared if its target is missing or held back, and otherwise kept" {
+  linked = Record { key: 1, references: [2, 3, 8, 9, 1].map(maybe_to) }
+  cleared = [
+    Cleared { reference: maybe_to(2), held: 1 },
+    Cleared { reference: maybe_to(8), held: none },
+  ]
+
+  expect verdicts([linked, invalid(2), record(3)], [9])
+    == [:accepted(cleared), :held(:invalid("bad")), :accepted([])]
+}
+
+test "an optional link stops rejection from going round a loop" {
+  first = Record { key: 1, references: [maybe_to(2)] }
+  expect verdicts([first, record(2, [1, 9]), record(3, [1])]) == [
+    :accepted([Cleared { reference: maybe_to(2), held: 1 }]),
+    :held(:dangling(to(9))),
+    :accepted([]),
+  ]
+}
+
+test "an optional link is kept if any record with its key is accepted" {
+  linked = Record { key: 1, references: [maybe_to(2)] }
+  expect verdicts([linked, invalid(2), record(2), record(2)])[0] == :accepted([])
 }

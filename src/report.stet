@@ -3,7 +3,12 @@ part of quarantine
 // What became of a batch. It has a verdict for each record, at the same index.
 pub type Report<K: Key + Copy + Owned> { pub readonly verdicts: List<Verdict<K>> }
 
-pub type Verdict<K: Key + Copy + Owned> = accepted | held(Cause<K>)
+// An accepted record may only be imported without its `cleared` links.
+pub type Verdict<K: Key + Copy + Owned> = accepted(cleared: List<Cleared<K>>) | held(Cause<K>)
+
+// An optional link that leads nowhere. If its target is in the batch but held back, `held` is the
+// index of the first record with that key.
+pub data Cleared<K: Key + Copy + Owned> { reference: Reference<K>, held: Size? }
 
 // Why a record is held back.
 pub type Cause<K: Key + Copy + Owned> =

@@ -39,7 +39,7 @@ fn needs_by_group<K: Key + Copy + Owned>(
   var needs = List.filled(records.size, List<Need>())
   for index, record in records {
     for position, reference in record.references {
-      if existing.has(reference.target) { continue }
+      if not reference.is_required or existing.has(reference.target) { continue }
       group = groups.of_key.get(reference.target) else continue
       needs[group].push(Need { index, position })
     }
