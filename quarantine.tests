@@ -100,3 +100,41 @@ test "an optional link is kept if any record with its key is accepted" {
   linked = Record { key: 1, references: [maybe_to(2)] }
   expect verdicts([linked, invalid(2), record(2), record(2)])[0] == :accepted([])
 }
+
+test "a chain leads from a record to its root cause" {
+  report = check([record(1, [2]), record(2, [1, 3]), invalid(3), record(4)], Set())
+  expect report.chain(0) == [
+    Step { index: 0, cause: :depends(to(2), 1) },
+    Step { index: 1, cause: :depends(to(3), 2) },
+    Step { index: 2, cause: :invalid("bad") },
+  ]
+
+  expect report.chain(3).is_empty()
+}
+
+test "a chain takes the short way to a fault" {
+  report = check([record(1, [2, 4]), record(2, [3]), record(3, [4]), invalid(4)], Set())
+  expect report.chain(0).map(step => step.index) == [0, 3]
+}
+
+test "each kind of cause is put into words" {
+  records = [
+    record(1, [2]),
+    record(2, [3]),
+    invalid(3),
+    record(4, [8]),
+    record(9),
+    record(5),
+    record(5),
+  ]
+  report = check(records, Set.of([9]))
+  expect List.filled_by(records.size, index => report.explain(index, at => "row {at}")) == [
+    "row 0 requires row 1 as its parent, which requires row 2 as its parent, which is invalid: bad",
+    "row 1 requires row 2 as its parent, which is invalid: bad",
+    "row 2 is invalid: bad",
+    "row 3 requires 8 as its parent, which doesn't exist",
+    "row 4 has the key 9, which already exists",
+    "row 5 is accepted",
+    "row 6 has the key 5, as row 5 does",
+  ]
+}

@@ -22,3 +22,46 @@ pub type Cause<K: Key + Copy + Owned> =
   | dangling(reference: Reference<K>)
   // It requires a key whose records are all held back. The first of them is at the index `other`.
   | depends(reference: Reference<K>, other: Size)
+
+// One link in a chain of causes: why the record at `index` is held back.
+pub data Step<K: Key + Copy + Owned> { index: Size, cause: Cause<K> }
+
+// Traces why a record is held back. The first step is about that record, each `depends` is followed
+// by a step about the record that it names, and the last has the root cause. It's empty if the
+// record is accepted. Chains aren't stored, as together they can be far larger than the batch.
+pub fn Report.chain(self, index: Size) -> List<Step<K>> {
+  require index < @verdicts.size
+
+  var steps = List<Step<K>>(), at = index
+  while @verdicts[at] is :held(cause) {
+    steps.push(Step { index: at, cause })
+    :depends(_, other) = cause else break
+    at = other
+  }
+
+  steps
+}
+
+// Tells a record's chain of causes as one sentence, or says that it's accepted. `name` is given a
+// record's index, and returns what the reader knows that record by, such as "line 12".
+pub fn Report.explain<K: Key + Copy + Owned + Shown>(
+  self,
+  index: Size,
+  name: fn(Size) -> Text,
+) -> Text {
+  require index < @verdicts.size
+
+  var sentence = name(index)
+  if @verdicts[index] is :accepted(_) { return "{sentence} is accepted" }
+  for step in @chain(index) {
+    sentence.add(match step.cause {
+      :invalid(problem) => " is invalid: {problem}"
+      :exists(key) => " has the key {key}, which already exists"
+      :duplicate(key, other) => " has the key {key}, as {name(other)} does"
+      :dangling(link) => " requires {link.target} as its {link.field}, which doesn't exist"
+      :depends(link, other) => " requires {name(other)} as its {link.field}, which"
+    })
+  }
+
+  sentence
+}
