@@ -19,3 +19,11 @@
 4. No more is held back than has to be. In particular, a sound loop gets in whole.
 5. A link is cleared only if I made it optional and it leads nowhere, and I am told which.
 6. Every record that is held back has a true chain of causes, which ends at something I can mend.
+
+## Other rules
+- A record has one cause, even if it has several faults. It's the first that applies of: invalid,
+  an existing key, a dangling reference (the first listed), a shared key under `:hold_all`, a
+  required record that's held back, and a key that an earlier record keeps.
+- If a record requires several that are held back, its chain goes through the one that rejection
+  reached first. If that key has several records, the chain goes through the first of them.
+- A record may refer to itself.

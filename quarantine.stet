@@ -28,10 +28,22 @@ pub fn optional<K: Key + Copy + Owned>(take field: Text, take target: K) -> Refe
   Reference { field, target, is_required: false }
 }
 
+// What to do when several records of the batch have the same key.
+pub type Duplicates =
+  // Accept the first that has nothing else wrong with it, and let references lead to that one.
+  | keep_first
+  // Hold them all back, even if only one is sound, since a reference could mean any of them.
+  | hold_all
+
 // Decides which records can be imported beside those that have the `existing` keys.
-pub fn check<K: Key + Copy + Owned>(records: [Record<K>], existing: Set<K>) -> Report<K> {
+pub fn check<K: Key + Copy + Owned>(
+  records: [Record<K>],
+  existing: Set<K>,
+  duplicates: Duplicates = :keep_first,
+) -> Report<K> {
   groups = Groups.of(records)
   var causes = records.map(record => own_fault(record, existing, groups))
+  if duplicates is :hold_all { hold_all_duplicates(records, groups, edit causes) }
   spread(records, existing, groups, edit causes)
 
   // This comes last, so that a key isn't given to a record that then has to be held back.
@@ -64,6 +76,22 @@ fn own_fault<K: Key + Copy + Owned>(
   }
 
   none
+}
+
+// Holds back every record that shares its key. The first of a group names the second as the other
+// record, and the rest name the first.
+fn hold_all_duplicates<K: Key + Copy + Owned>(
+  records: [Record<K>],
+  groups: Groups<K>,
+  edit causes: [Cause<K>?],
+) {
+  for index, record in records {
+    key = record.key else continue
+    first = groups.of_record[index]
+    if first == index { continue }
+    if causes[first] is none { causes[first] = :duplicate(key, index) }
+    if causes[index] is none { causes[index] = :duplicate(key, first) }
+  }
 }
 
 // Gives each key to the first of its records that still stands, and holds back the later ones.

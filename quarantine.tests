@@ -138,3 +138,30 @@ test "each kind of cause is put into words" {
     "row 6 has the key 5, as row 5 does",
   ]
 }
+
+test "with hold_all, a shared key holds back its records and those that require it" {
+  records = [record(1), record(1), record(1), record(2, [1]), record(3)]
+  expect check(records, Set(), :hold_all).verdicts == [
+    :held(:duplicate(1, 1)),
+    :held(:duplicate(1, 0)),
+    :held(:duplicate(1, 0)),
+    :held(:depends(to(1), 0)),
+    :accepted([]),
+  ]
+}
+
+test "with hold_all, an invalid record still makes its key ambiguous" {
+  expect check([invalid(1), record(1)], Set(), :hold_all).verdicts
+    == [:held(:invalid("bad")), :held(:duplicate(1, 0))]
+}
+
+test "a record with several faults is given the first of invalid, exists and dangling" {
+  records = [
+    Record { ..record(1, [8]), problem: "bad" },
+    record(1, [8]),
+    record(2, [7, 8]),
+    record(2),
+  ]
+  expect check(records, Set.of([1]), each(Duplicates.all)).verdicts[..3]
+    == [:held(:invalid("bad")), :held(:exists(1)), :held(:dangling(to(7)))]
+}
