@@ -1,0 +1,148 @@
+// Compares the package with the spec's own words, by trying every subset of a small batch.
+import quarantine { Cleared, Duplicates, Record, Reference, Report, Step }
+import random
+
+type Batch { records: List<Record<Int>>, existing: Set<Int>, duplicates: Duplicates }
+
+fn Batch.with_key(self, key: Int) -> List<Int> {
+  List.filled_by(@records.size, index => index).filter(index => @records[index].key == key)
+}
+
+fn Batch.resolves(self, chosen: [Int], key: Int) -> Bool {
+  @existing.has(key) or chosen.any(index => @records[index].key == key)
+}
+
+// Whether the chosen records could be imported, once their optional links were cleared.
+fn Batch.is_consistent(self, chosen: [Int]) -> Bool {
+  for index in chosen {
+    record = @records[index]
+    if record.problem is not none { return false }
+    if record.references.any(link => link.is_required and not @resolves(chosen, link.target)) {
+      return false
+    }
+
+    key = record.key else continue
+    rivals = @with_key(key).filter(other => other != index)
+    if @existing.has(key) or rivals.any(other => chosen.has(other)) { return false }
+    if @duplicates is :hold_all and not rivals.is_empty() { return false }
+  }
+
+  true
+}
+
+// The largest consistent import. Of several, it's the one with the earliest records.
+fn Batch.best_import(self) -> List<Int> {
+  var subsets: List<List<Int>> = [[]]
+  for index in 0..@records.size { subsets += subsets.map(subset => subset + [index]) }
+  consistent = subsets.filter(subset => @is_consistent(subset))
+  consistent.min_by(subset => (-subset.size, subset.sum()))
+    else panic("importing nothing is consistent")
+}
+
+fn Batch.links_to_clear(self, accepted: [Int], index: Int) -> List<Cleared<Int>> {
+  broken = @records[index].references.filter(link => not @resolves(accepted, link.target))
+  broken.map(reference => Cleared { reference, held: @with_key(reference.target).first() })
+}
+
+fn Batch.is_true(self, accepted: [Int], step: Step<Int>) -> Bool {
+  record = @records[step.index]
+  match step.cause {
+    :invalid(problem) => record.problem == problem
+    :exists(key) => record.key == key and @existing.has(key)
+    :duplicate(key, other) => record.key == key
+      and other != step.index
+      and @records[other].key == key
+      and (@duplicates is :hold_all or accepted.has(other))
+    :dangling(link) => @is_unmet(accepted, record, link) and @with_key(link.target).is_empty()
+    :depends(link, other) =>
+      @is_unmet(accepted, record, link) and @with_key(link.target).first() == other
+  }
+}
+
+fn Batch.is_unmet(self, accepted: [Int], record: Record<Int>, link: Reference<Int>) -> Bool {
+  record.references.has(link) and link.is_required and not @resolves(accepted, link.target)
+}
+
+fn expect_true_chain(batch: Batch, accepted: [Int], report: Report<Int>, index: Int) {
+  var next: Int? = index
+  for step in report.chain(index) {
+    expect next == step.index and report.verdicts[step.index] == :held(step.cause)
+    expect batch.is_true(accepted, step)
+    next = if step.cause is :depends(_, other) { other } else { none }
+  }
+
+  expect next is none
+}
+
+fn expect_as_specified(batch: Batch) {
+  report = quarantine.check(batch.records, batch.existing, batch.duplicates)
+  accepted = batch.best_import()
+  expect report.verdicts.size == batch.records.size
+  for index, verdict in report.verdicts {
+    if accepted.has(index) {
+      expect verdict == :accepted(batch.links_to_clear(accepted, index))
+    } else {
+      expect_true_chain(batch, accepted, report, index)
+    }
+  }
+}
+
+// A record with a key of 0 or 1 or none, which may be invalid, and has at most one reference.
+fn tiny_records() -> List<Record<Int>> {
+  var links: List<List<Reference<Int>>> = [[]], records = List<Record<Int>>()
+  for target in 0..2 {
+    links.push([quarantine.required("link", target)])
+    links.push([quarantine.optional("link", target)])
+  }
+
+  for key in [none, some(0), some(1)] {
+    records.push(Record { key, problem: "bad" })
+    for references in links { records.push(Record { key, references }) }
+  }
+
+  records
+}
+
+test "every batch of three tiny records comes out as specified" {
+  set_time_limit(120s)
+  duplicates = each(Duplicates.all)
+  existing = if each(false, true) { Set.of([0]) } else { Set<Int>() }
+  choices = tiny_records()
+  for first in choices {
+    for second in choices {
+      for third in choices {
+        expect_as_specified(Batch { records: [first, second, third], existing, duplicates })
+      }
+    }
+  }
+}
+
+// There are about as many keys as records, so that loops, duplicates and gaps are all common.
+fn random_batch(edit rng: random.Rng, duplicates: Duplicates) -> Batch {
+  size = 1 + rng.below(8)
+  keys = 1 + rng.below(size + 1)
+  var records = List<Record<Int>>()
+  for index in 0..size {
+    var record = Record<Int> { key: if rng.below(2) == 0 { index % keys } else { rng.below(keys) } }
+    if rng.below(10) == 0 { record.key = none }
+    if rng.below(6) == 0 { record.problem = "problem {index}" }
+    for position in 0..rng.below(4) {
+      link = Reference {
+        field: "f{position}",
+        target: rng.below(keys),
+        is_required: rng.below(4) > 0,
+      }
+
+      record.references.push(link)
+    }
+
+    records.push(record)
+  }
+
+  Batch { records, existing: Set.of([rng.below(3 * keys)]), duplicates }
+}
+
+test "random batches come out as specified" (seed: u32, duplicates: Duplicates) {
+  var rng = random.new(seed)
+  for _ in 0..10 { expect_as_specified(random_batch(edit rng, duplicates)) }
+}
