@@ -3,7 +3,7 @@
 
 pub module
 
-part src/groups, src/report, src/spread
+part src/groups, src/report, src/split, src/spread
 
 // What the package needs to know of one record. For several kinds of record, make K a variant with
 // a case for each, so that customer 7 isn't taken for order 7.

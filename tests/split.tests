@@ -1,0 +1,96 @@
+import quarantine { BadClear, Held, Record, Reference }
+
+data Person { name: Text, boss: Text? = none, friends: List<Text> = [], age: Int = 30 }
+
+fn describe(person: Person) -> Record<Text> {
+  var references = person.friends.map(friend => quarantine.optional("friend", friend))
+  if person.boss is some(boss) { references.push(quarantine.required("boss", boss)) }
+  Record { key: person.name, references, problem: if person.age < 0 { "not born" } else { none } }
+}
+
+fn unfriend(edit person: Person, link: Reference<Text>) {
+  person.friends.retain(friend => friend != link.target)
+}
+
+fn people() -> List<Person> {
+  [
+    Person { name: "ann", age: -1, friends: ["nobody"] },
+    Person { name: "bo", boss: "eve", friends: ["ann", "di", "nobody", "eve"] },
+    Person { name: "cy", boss: "ann" },
+    Person { name: "di", boss: "bo" },
+  ]
+}
+
+fn existing() -> Set<Text> { Set.of(["eve"]) }
+
+test "accepted rows lose their broken links, and held rows come back as they were" {
+  parts = quarantine.split(people(), existing(), describe, unfriend)
+  expect parts.accepted == [Person { name: "bo", boss: "eve", friends: ["di", "eve"] }, people()[3]]
+  expect parts.held == [Held { index: 0, row: people()[0] }, Held { index: 2, row: people()[2] }]
+  expect parts.report.chain(2).map(step => step.index) == [2, 0]
+}
+
+test "the choice about duplicates is passed on" {
+  twins = [Person { name: "bo" }, Person { name: "bo", age: 31 }]
+  expect quarantine.split(twins, existing(), describe, unfriend).accepted == [twins[0]]
+  expect quarantine.split(twins, existing(), describe, unfriend, :hold_all).accepted.is_empty()
+}
+
+test "a link may be replaced by one that resolves" {
+  stand_in = each("di", "eve")
+  parts = quarantine.split(people(), existing(), describe, (edit person, _) => {
+    person.friends = [stand_in]
+  })
+
+  expect parts.accepted[0].friends == [stand_in]
+}
+
+test "a clear that leaves the link is refused" {
+  expect quarantine.split(people(), existing(), describe, (edit _, _) => {}) fails BadClear {
+    index: 1,
+    fault: :left_dangling("friend"),
+  }
+}
+
+test "a clear that changes the key is refused" {
+  expect quarantine.split(people(), existing(), describe, (edit person, link) => {
+    unfriend(edit person, link)
+    person.name = "di"
+  }) fails BadClear { index: 1, fault: :changed_key }
+}
+
+test "a clear that makes the row invalid is refused" {
+  expect quarantine.split(people(), existing(), describe, (edit person, link) => {
+    unfriend(edit person, link)
+    person.age = -1
+  }) fails BadClear { index: 1, fault: :made_invalid("not born") }
+}
+
+test "a refusal says which row and why" {
+  expect "{BadClear { index: 1, fault: :left_dangling("friend") }}"
+    == "after its links were cleared, the row at index 1 still has a dangling friend"
+}
+
+type Name = ann | bo | cy | di | eve
+
+test "each row comes back once, and the accepted ones pass again untouched" (
+  drawn: List<(Name, Name?, List<Name>, Bool)>,
+) {
+  // The size of a row's age is its index, which tells the rows apart.
+  var rows = List<Person>()
+  for index, (name, boss, friends, is_valid) in drawn {
+    rows.push(Person {
+      name: name.name,
+      boss: boss.map(found => "{found.name}"),
+      friends: friends.map(friend => "{friend.name}"),
+      age: if is_valid { index } else { -index },
+    })
+  }
+
+  parts = quarantine.split(rows, existing(), describe, unfriend)
+  indexes = parts.accepted.map(row => row.age) + parts.held.map(held => held.row.age.abs())
+  expect indexes.sorted() == List.filled_by(rows.size, index => index)
+
+  again = quarantine.split(parts.accepted, existing(), describe, unfriend)
+  expect again.accepted == parts.accepted
+}
