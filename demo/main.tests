@@ -1,0 +1,24 @@
+import system { FakeLog, FakeStdout }
+
+test "the demo keeps Ann's loop, and explains the rest" {
+  var stdout = FakeStdout.new()
+  code = with Console = edit stdout, Log = FakeLog.new() { main() }
+  expect code == 0
+  expect stdout.out.utf8_lossy().lines() == [
+    "Accepted:",
+    `  customer(Customer { id: 1, name: "Ann", home: 1, referrer: none })`,
+    `  address(Address { id: 1, customer: 1 })`,
+    `  order(Order { id: 10, customer: 1 })`,
+    `  item(Item { order: 10, product: "kettle" })`,
+    "Cleared:",
+    "  the referrer on line 1",
+    "Held back:",
+    "  line 3 is invalid: the name is blank",
+    "  line 4 requires line 3 as its customer, which is invalid: the name is blank",
+    "  line 6 has the key order(10), as line 5 does",
+    "  line 7 requires line 3 as its customer, which is invalid: the name is blank",
+    `  line 9 requires product("kettel") as its product, which doesn't exist`,
+    "  line 10 requires line 7 as its order, which requires line 3 as its customer, which is "
+      + "invalid: the name is blank",
+  ]
+}
