@@ -1,0 +1,68 @@
+// Runs batches of a million records through the package, in the shapes that would overflow the
+// stack or take quadratic time if rejection were spread carelessly.
+import quarantine { Duplicates, Record, optional, required }
+
+const size = 1_000_000
+
+fn key(number: Int) -> Text { "record-{number}" }
+
+fn linked(number: Int, target: Int) -> Record<Text> {
+  Record { key: key(number), references: [required("next", key(target))] }
+}
+
+// Splits a batch, and checks how many are accepted and how long the first record's chain is.
+fn run(
+  shape: Str,
+  take records: List<Record<Text>>,
+  accepted: Int,
+  chain: Int,
+  duplicates: Duplicates = :keep_first,
+) {
+  start = Clock.monotonic()
+  parts = quarantine.split(
+    records,
+    Set(),
+    record => record,
+    (edit record, link) => { record.references.retain(reference => reference != link) },
+    duplicates,
+  )
+
+  steps = parts.report.chain(0).size
+  Console.print("{shape}: {Clock.monotonic() - start}")
+  if parts.accepted.size != accepted or parts.held.size != size - accepted or steps != chain {
+    panic("{shape}: {parts.accepted.size} accepted, {parts.held.size} held, a chain of {steps}")
+  }
+}
+
+fn main() {
+  run("one sound loop", List.filled_by(size, n => linked(n, (n + 1) % size)), size, 0)
+  run("one chain that dangles at its end", List.filled_by(size, n => linked(n, n + 1)), 0, size)
+  run(
+    "all require one bad record",
+    List.filled_by(size, n => linked(n, if n == 1 { -1 } else { 1 })),
+    0,
+    2,
+  )
+
+  one_key = List.filled_by(size, _ => linked(0, 0))
+  run("one key, first kept", one_key, 1, 0)
+  run("one key, all held", one_key, 0, 1, :hold_all)
+
+  // Half of the records share a key and fall one by one, and the other half require that key.
+  halves = List.filled_by(size, n => if n % 2 == 0 {
+    linked(n + 2, 0)
+  } else if n == 1 {
+    linked(1, -1)
+  } else {
+    linked(0, 1)
+  })
+
+  run("a crowded key is lost", halves, 0, 3)
+
+  scattered = List.filled_by(size, n => Record {
+    key: key(n),
+    references: [required("parent", key(n / 2)), optional("friend", key(n * 7919 % (2 * size)))],
+  })
+
+  run("a tree with half its optional links cleared", scattered, size, 0)
+}
