@@ -3,7 +3,7 @@
 
 pub module
 
-part src/groups, src/report, src/split, src/spread
+part src/groups, src/report, src/rules, src/split, src/spread, src/stages
 
 // What the package needs to know of one record. For several kinds of record, make K a variant with
 // a case for each, so that customer 7 isn't taken for order 7.
@@ -41,6 +41,40 @@ pub fn check<K: Key + Copy + Owned>(
   existing: Set<K>,
   duplicates: Duplicates = :keep_first,
 ) -> Report<K> {
+  claim result.verdicts.size == records.size
+
+  // Nothing invalid gets in, and no key ends up on two records.
+  claim every index, record in records {
+    if result.verdicts[index] is :accepted(_) {
+      is_admissible(record, existing) and every other in 0..records.size {
+        if are_rivals(records, index, other) {
+          duplicates is :keep_first and result.verdicts[other] is :held(_)
+        }
+      }
+    }
+  }
+
+  // A reference of an accepted record resolves unless it's cleared.
+  claim every index, record in records {
+    if result.verdicts[index] is :accepted(cleared) {
+      every reference in record.references {
+        resolves(records, existing, result.verdicts, reference.target)
+          or any link in cleared { link.reference == reference }
+      }
+    }
+  }
+
+  // A link is cleared only if it's optional and leads nowhere.
+  claim every index, record in records {
+    if result.verdicts[index] is :accepted(cleared) {
+      every link in cleared {
+        record.references.has(link.reference)
+          and not link.reference.is_required
+          and not resolves(records, existing, result.verdicts, link.reference.target)
+      }
+    }
+  }
+
   groups = Groups.of(records)
   var causes = records.map(record => own_fault(record, existing, groups))
   if duplicates is :hold_all { hold_all_duplicates(records, groups, edit causes) }
@@ -51,10 +85,23 @@ pub fn check<K: Key + Copy + Owned>(
 
   var verdicts = List<Verdict<K>>()
   for index, record in records {
+    invariant verdicts.size == index
+    invariant every at in 0..index {
+      match verdicts[at] {
+        :held(cause) => causes[at] == cause
+        :accepted(cleared) => causes[at] is none
+          and clears_just_broken_links(records[at], existing, groups, keepers, cleared)
+      }
+    }
+
     verdicts.push(match causes[index] {
       some(cause) => :held(cause)
       none => :accepted(links_to_clear(record, existing, groups, keepers))
     })
+  }
+
+  prove every key: K {
+    resolves(records, existing, verdicts, key) == is_kept(existing, groups, keepers, key)
   }
 
   Report { verdicts }
@@ -66,6 +113,12 @@ fn own_fault<K: Key + Copy + Owned>(
   existing: Set<K>,
   groups: Groups<K>,
 ) -> Cause<K>? {
+  claim if result is none {
+    is_admissible(record, existing) and every reference in record.references {
+      if needs_batch(reference, existing) { groups.of_key.has(reference.target) }
+    }
+  }
+
   if record.problem is some(problem) { return :invalid(problem) }
   if record.key is some(key) and existing.has(key) { return :exists(key) }
   for reference in record.references {
@@ -85,7 +138,22 @@ fn hold_all_duplicates<K: Key + Copy + Owned>(
   groups: Groups<K>,
   edit causes: [Cause<K>?],
 ) {
+  proved require groups.fit(records), causes.size == records.size
+  claim only_adds(old causes, causes)
+  claim every a in 0..records.size {
+    every b in 0..records.size {
+      if are_rivals(records, a, b) { causes[a] is not none }
+    }
+  }
+
   for index, record in records {
+    invariant only_adds(old causes, causes)
+    invariant every at in 0..index {
+      if groups.of_record[at] != at {
+        causes[at] is not none and causes[groups.of_record[at]] is not none
+      }
+    }
+
     key = record.key else continue
     first = groups.of_record[index]
     if first == index { continue }
@@ -101,8 +169,16 @@ fn choose_keepers<K: Key + Copy + Owned>(
   groups: Groups<K>,
   edit causes: [Cause<K>?],
 ) -> List<Size?> {
+  proved require groups.fit(records), causes.size == records.size
+  claim only_adds(old causes, causes)
+  claim are_keepers(records, groups, old causes, causes, result, records.size)
+
   var keepers = List<Size?>.filled(records.size, none)
   for index, record in records {
+    invariant only_adds(old causes, causes)
+    invariant are_keepers(records, groups, old causes, causes, keepers, index)
+    invariant every at in index..records.size { causes[at] == (old causes)[at] }
+
     key = record.key else continue
     if causes[index] is not none { continue }
     group = groups.of_record[index]
@@ -122,8 +198,23 @@ fn links_to_clear<K: Key + Copy + Owned>(
   groups: Groups<K>,
   keepers: [Size?],
 ) -> List<Cleared<K>> {
+  proved require every _, group in groups.of_key { group < keepers.size }
+  claim clears_just_broken_links(record, existing, groups, keepers, result)
+
   var cleared = List<Cleared<K>>()
-  for reference in record.references {
+  for position, reference in record.references {
+    invariant every link in cleared {
+      record.references.has(link.reference)
+        and not link.reference.is_required
+        and not is_kept(existing, groups, keepers, link.reference.target)
+    }
+
+    invariant every done in record.references[..position] {
+      done.is_required
+        or is_kept(existing, groups, keepers, done.target)
+        or any link in cleared { link.reference == done }
+    }
+
     if reference.is_required or existing.has(reference.target) { continue }
     match groups.of_key.get(reference.target) {
       none => cleared.push(Cleared { reference, held: none })

@@ -12,18 +12,81 @@ fn spread<K: Key + Copy + Owned>(
   groups: Groups<K>,
   edit causes: [Cause<K>?],
 ) {
+  proved require groups.fit(records), causes.size == records.size
+  claim terminates
+  claim only_adds(old causes, causes)
+  claim every index, record in records {
+    if causes[index] is none {
+      every reference in record.references {
+        if needs_batch(reference, existing) and groups.of_key.get(reference.target) is some(group) {
+          any other in 0..records.size {
+            groups.of_record[other] == group and causes[other] is none
+          }
+        }
+      }
+    }
+  }
+
   needs = needs_by_group(records, existing, groups)
   var standing = count_standing(groups.of_record, causes)
   var lost = Deque<Size>()
   for group, count in standing {
+    invariant every at in lost.items() {
+      at < group and standing[at] == 0 and groups.of_record[at] == at
+    }
+
+    invariant every at in 0..group {
+      if standing[at] == 0 and groups.of_record[at] == at { lost.items().has(at) }
+    }
+
     if count == 0 and groups.of_record[group] == group { lost.push_back(group) }
   }
 
   // Taking the groups in the order that they were lost keeps the chains of causes short.
   while lost.pop_front() is some(group) {
-    for need in needs[group] {
+    invariant only_adds(old causes, causes)
+    invariant are_counts(groups.of_record, causes, standing, records.size)
+    invariant every at in lost.items() {
+      at < records.size and standing[at] == 0 and groups.of_record[at] == at
+    }
+
+    invariant every at in 0..records.size {
+      if standing[at] == 0 and groups.of_record[at] == at {
+        lost.items().has(at) or all_held(needs[at], causes)
+      }
+    }
+
+    decreases lost.size + causes.count(cause => cause is none)
+
+    spec work = lost.size + causes.count(cause => cause is none)
+    for done, need in needs[group] {
+      invariant only_adds(old causes, causes)
+      invariant are_counts(groups.of_record, causes, standing, records.size)
+      invariant standing[group] == 0
+      invariant every at in lost.items() {
+        at < records.size and standing[at] == 0 and groups.of_record[at] == at
+      }
+
+      invariant every at in 0..records.size {
+        if standing[at] == 0 and groups.of_record[at] == at {
+          at == group or lost.items().has(at) or all_held(needs[at], causes)
+        }
+      }
+
+      invariant all_held(needs[group][..done], causes)
+      invariant lost.size + causes.count(cause => cause is none) <= work
+
       if causes[need.index] is not none { continue }
+      spec before = causes
       causes[need.index] = :depends(records[need.index].references[need.position], group)
+      prove every at in 0..records.size {
+        standing_in(groups.of_record, causes, at, records.size)
+          == standing_in(groups.of_record, before, at, records.size)
+            - Int(at == groups.of_record[need.index])
+      } by {
+        one_falls(groups.of_record, before, causes, need.index, at, records.size)
+      }
+
       own_group = groups.of_record[need.index]
       standing[own_group] -= 1
       if standing[own_group] == 0 { lost.push_back(own_group) }
@@ -36,9 +99,27 @@ fn needs_by_group<K: Key + Copy + Owned>(
   existing: Set<K>,
   groups: Groups<K>,
 ) -> List<List<Need>> {
+  proved require groups.fit(records)
+  claim are_needs(records, existing, groups, result)
+  claim every index, record in records {
+    lists_needs(record, index, existing, groups, result, record.references.size)
+  }
+
   var needs = List.filled(records.size, List<Need>())
   for index, record in records {
+    invariant are_needs(records, existing, groups, needs)
+    invariant every at in 0..index {
+      lists_needs(records[at], at, existing, groups, needs, records[at].references.size)
+    }
+
     for position, reference in record.references {
+      invariant are_needs(records, existing, groups, needs)
+      invariant every at in 0..index {
+        lists_needs(records[at], at, existing, groups, needs, records[at].references.size)
+      }
+
+      invariant lists_needs(record, index, existing, groups, needs, position)
+
       if not reference.is_required or existing.has(reference.target) { continue }
       group = groups.of_key.get(reference.target) else continue
       needs[group].push(Need { index, position })
@@ -50,8 +131,13 @@ fn needs_by_group<K: Key + Copy + Owned>(
 
 // Counts the records of each group that aren't held back.
 fn count_standing<K: Key + Copy + Owned>(group_of: [Size], causes: [Cause<K>?]) -> List<Int> {
+  proved require group_of.size == causes.size, every index, group in group_of { group <= index }
+  claim are_counts(group_of, causes, result, causes.size)
+
   var standing = List.filled(causes.size, 0)
   for index, cause in causes {
+    invariant are_counts(group_of, causes, standing, index)
+
     if cause is none { standing[group_of[index]] += 1 }
   }
 

@@ -1,0 +1,166 @@
+part of quarantine
+
+// What each stage of `check` promises the next. None of this is compiled.
+
+// Whether every record that was held back still is, for the same cause.
+spec fn only_adds<K: Key + Copy + Owned>(before: [Cause<K>?], after: [Cause<K>?]) -> Bool {
+  after.size == before.size
+    and every index, cause in before { cause is none or after[index] == cause }
+}
+
+spec fn needs_batch<K: Key + Copy + Owned>(reference: Reference<K>, existing: Set<K>) -> Bool {
+  reference.is_required and not existing.has(reference.target)
+}
+
+// Whether each need is a real one, and is listed under the group that it needs.
+spec fn are_needs<K: Key + Copy + Owned>(
+  records: [Record<K>],
+  existing: Set<K>,
+  groups: Groups<K>,
+  needs: [List<Need>],
+) -> Bool {
+  needs.size == records.size and every group, listed in needs {
+    every need in listed {
+      need.index < records.size
+        and need.position < records[need.index].references.size
+        and needs_batch(records[need.index].references[need.position], existing)
+        and groups.of_key.get(records[need.index].references[need.position].target) == group
+    }
+  }
+}
+
+// Whether the needs among a record's first `count` references are all listed.
+spec fn lists_needs<K: Key + Copy + Owned>(
+  record: Record<K>,
+  index: Int,
+  existing: Set<K>,
+  groups: Groups<K>,
+  needs: [List<Need>],
+  count: Int,
+) -> Bool {
+  every position, reference in record.references {
+    if position < count
+        and needs_batch(reference, existing)
+        and groups.of_key.get(reference.target) is some(group) {
+      group < needs.size
+        and any need in needs[group] { need.index == index and need.position == position }
+    }
+  }
+}
+
+spec fn all_held<K: Key + Copy + Owned>(needs: [Need], causes: [Cause<K>?]) -> Bool {
+  every need in needs { need.index < causes.size and causes[need.index] is not none }
+}
+
+// How many of the first `count` records are in the group and aren't held back.
+spec fn standing_in<K: Key + Copy + Owned>(
+  group_of: [Size],
+  causes: [Cause<K>?],
+  group: Int,
+  count: Int,
+) -> Int {
+  require 0 <= count <= group_of.size, count <= causes.size
+  claim 0 <= result <= count
+  claim (result > 0) == any index in 0..count { group_of[index] == group and causes[index] is none }
+
+  if count == 0 { return 0 }
+  last = count - 1
+  standing_in(group_of, causes, group, last) + Int(group_of[last] == group and causes[last] is none)
+}
+
+spec fn are_counts<K: Key + Copy + Owned>(
+  group_of: [Size],
+  causes: [Cause<K>?],
+  standing: [Int],
+  count: Int,
+) -> Bool {
+  0 <= count <= causes.size
+    and group_of.size == causes.size
+    and standing.size == causes.size
+    and every group in 0..standing.size {
+      standing[group] == standing_in(group_of, causes, group, count)
+    }
+}
+
+// Holding a record back takes one from its own group's count, and leaves the others alone.
+proof fn one_falls<K: Key + Copy + Owned>(
+  group_of: [Size],
+  before: [Cause<K>?],
+  after: [Cause<K>?],
+  fallen: Int,
+  group: Int,
+  count: Int,
+) {
+  require 0 <= count <= before.size, group_of.size == before.size, after.size == before.size
+  require 0 <= fallen < before.size, before[fallen] is none, after[fallen] is not none
+  require every index in 0..before.size { index == fallen or after[index] == before[index] }
+  claim standing_in(group_of, after, group, count)
+    == standing_in(group_of, before, group, count)
+      - Int(fallen < count and group == group_of[fallen])
+
+  if count > 0 { one_falls(group_of, before, after, fallen, group, count - 1) }
+}
+
+// Whether each key that stood among the first `count` records is left with just one, its keeper.
+spec fn are_keepers<K: Key + Copy + Owned>(
+  records: [Record<K>],
+  groups: Groups<K>,
+  before: [Cause<K>?],
+  after: [Cause<K>?],
+  keepers: [Size?],
+  count: Int,
+) -> Bool {
+  count <= records.size
+    and before.size == records.size
+    and after.size == records.size
+    and keepers.size == records.size
+    and groups.fit(records)
+    and (every group, chosen in keepers {
+      if chosen is some(keeper) {
+        keeper < count and groups.of_record[keeper] == group and after[keeper] is none
+      }
+    })
+    and every index in 0..count {
+      if before[index] is none {
+        if records[index].key is some(key) {
+          keepers[groups.of_record[index]] is some(keeper)
+            and keeper <= index
+            and if keeper != index { after[index] == :duplicate(key, keeper) }
+        } else {
+          after[index] is none
+        }
+      }
+    }
+}
+
+// Whether a key exists or has a keeper.
+spec fn is_kept<K: Key + Copy + Owned>(
+  existing: Set<K>,
+  groups: Groups<K>,
+  keepers: [Size?],
+  key: K,
+) -> Bool {
+  existing.has(key)
+    or (groups.of_key.get(key) is some(group)
+      and group < keepers.size
+      and keepers[group] is not none)
+}
+
+spec fn clears_just_broken_links<K: Key + Copy + Owned>(
+  record: Record<K>,
+  existing: Set<K>,
+  groups: Groups<K>,
+  keepers: [Size?],
+  cleared: [Cleared<K>],
+) -> Bool {
+  (every link in cleared {
+    record.references.has(link.reference)
+      and not link.reference.is_required
+      and not is_kept(existing, groups, keepers, link.reference.target)
+  })
+    and every reference in record.references {
+      reference.is_required
+        or is_kept(existing, groups, keepers, reference.target)
+        or any link in cleared { link.reference == reference }
+    }
+}
