@@ -3,6 +3,8 @@
 
 pub module
 
+must only panic explicitly
+
 part src/groups, src/report, src/rules, src/split, src/spread, src/stages
 
 // What the package needs to know of one record. For several kinds of record, make K a variant with
@@ -41,6 +43,7 @@ pub fn check<K: Key + Copy + Owned>(
   existing: Set<K>,
   duplicates: Duplicates = :keep_first,
 ) -> Report<K> {
+  claim terminates
   claim result.verdicts.size == records.size
 
   // Nothing invalid gets in, and no key ends up on two records.
@@ -75,10 +78,24 @@ pub fn check<K: Key + Copy + Owned>(
     }
   }
 
+  // Each cause is true, and no record is held back for a key that the import has.
+  claim every index, verdict in result.verdicts {
+    if verdict is :held(cause) {
+      is_true_of_batch(records, existing, index, cause) and match cause {
+        :duplicate(_, other) =>
+          duplicates is :hold_all or (other < index and result.verdicts[other] is :accepted(_))
+        :depends(link, _) => result.all_fell_before(records, link.target, index)
+        :invalid(_) | :exists(_) | :dangling(_) => true
+      }
+    }
+  }
+
   groups = Groups.of(records)
   var causes = records.map(record => own_fault(record, existing, groups))
+  prove are_roots(records, existing, :keep_first, causes)
   if duplicates is :hold_all { hold_all_duplicates(records, groups, edit causes) }
-  spread(records, existing, groups, edit causes)
+  prove are_roots(records, existing, duplicates, causes)
+  order = spread(records, existing, groups, edit causes)
 
   // This comes last, so that a key isn't given to a record that then has to be held back.
   keepers = choose_keepers(records, groups, edit causes)
@@ -104,7 +121,7 @@ pub fn check<K: Key + Copy + Owned>(
     resolves(records, existing, verdicts, key) == is_kept(existing, groups, keepers, key)
   }
 
-  Report { verdicts }
+  Report { verdicts, order }
 }
 
 // Finds what's wrong with a record whatever becomes of the others.
@@ -113,6 +130,17 @@ fn own_fault<K: Key + Copy + Owned>(
   existing: Set<K>,
   groups: Groups<K>,
 ) -> Cause<K>? {
+  claim if result is some(cause) {
+    match cause {
+      :invalid(problem) => record.problem == problem
+      :exists(key) => record.key == key and existing.has(key)
+      :dangling(link) => record.references.has(link)
+        and needs_batch(link, existing)
+        and not groups.of_key.has(link.target)
+      :duplicate(_, _) | :depends(_, _) => false
+    }
+  }
+
   claim if result is none {
     is_admissible(record, existing) and every reference in record.references {
       if needs_batch(reference, existing) { groups.of_key.has(reference.target) }
@@ -140,6 +168,7 @@ fn hold_all_duplicates<K: Key + Copy + Owned>(
 ) {
   proved require groups.fit(records), causes.size == records.size
   claim only_adds(old causes, causes)
+  claim only_adds_duplicates(records, old causes, causes)
   claim every a in 0..records.size {
     every b in 0..records.size {
       if are_rivals(records, a, b) { causes[a] is not none }
@@ -148,6 +177,7 @@ fn hold_all_duplicates<K: Key + Copy + Owned>(
 
   for index, record in records {
     invariant only_adds(old causes, causes)
+    invariant only_adds_duplicates(records, old causes, causes)
     invariant every at in 0..index {
       if groups.of_record[at] != at {
         causes[at] is not none and causes[groups.of_record[at]] is not none

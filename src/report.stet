@@ -1,7 +1,16 @@
 part of quarantine
 
 // What became of a batch. It has a verdict for each record, at the same index.
-pub type Report<K: Key + Copy + Owned> { pub readonly verdicts: List<Verdict<K>> }
+pub type Report<K: Key + Copy + Owned> {
+  pub readonly verdicts: List<Verdict<K>>,
+  order: ProofOnly<FallOrder>,
+}
+  // A chain of causes never leads to an accepted record, or round in a circle.
+  claim every index, verdict in @verdicts {
+    if verdict is :held(:depends(_, other)) {
+      other < @verdicts.size and @verdicts[other] is :held(_) and @order.is_before(other, index)
+    }
+  }
 
 // An accepted record may only be imported without its `cleared` links.
 pub type Verdict<K: Key + Copy + Owned> = accepted(cleared: List<Cleared<K>>) | held(Cause<K>)
@@ -31,9 +40,19 @@ pub data Step<K: Key + Copy + Owned> { index: Size, cause: Cause<K> }
 // record is accepted. Chains aren't stored, as together they can be far larger than the batch.
 pub fn Report.chain(self, index: Size) -> List<Step<K>> {
   require index < @verdicts.size
+  claim terminates
+  claim if @verdicts[index] is :accepted(_) {
+    result.is_empty()
+  } else {
+    @is_trail(result, index, none)
+  }
 
   var steps = List<Step<K>>(), at = index
   while @verdicts[at] is :held(cause) {
+    invariant at < @verdicts.size and @is_trail(steps, index, at)
+    invariant steps.is_empty() or @verdicts[at] is :held(_)
+    decreases if 0 <= at < @order.turns.size { max(@order.turns[at], 0) } else { 0 }
+
     steps.push(Step { index: at, cause })
     :depends(_, other) = cause else break
     at = other

@@ -28,3 +28,64 @@ pub spec fn are_rivals<K: Key + Copy + Owned>(records: [Record<K>], a: Int, b: I
     and records[a].key is not none
     and records[a].key == records[b].key
 }
+
+// Whether what a cause says about the records and the existing keys is so.
+pub spec fn is_true_of_batch<K: Key + Copy + Owned>(
+  records: [Record<K>],
+  existing: Set<K>,
+  index: Int,
+  cause: Cause<K>,
+) -> Bool {
+  if not 0 <= index < records.size { return false }
+  record = records[index]
+  match cause {
+    :invalid(problem) => record.problem == problem
+    :exists(key) => record.key == key and existing.has(key)
+    :duplicate(key, other) => record.key == key and are_rivals(records, index, other)
+    :dangling(link) => record.references.has(link)
+      and needs_batch(link, existing)
+      and every each in records { each.key != link.target }
+    :depends(link, other) => record.references.has(link)
+      and needs_batch(link, existing)
+      and other < records.size
+      and records[other].key == link.target
+  }
+}
+
+// Whether a reference has to be met by a record of the batch.
+pub spec fn needs_batch<K: Key + Copy + Owned>(reference: Reference<K>, existing: Set<K>) -> Bool {
+  reference.is_required and not existing.has(reference.target)
+}
+
+// The turn at which rejection reached each record, which is 0 for those that it didn't spread to.
+pub spec data FallOrder { turns: List<Int> }
+
+pub spec fn FallOrder.is_before(self, a: Int, b: Int) -> Bool {
+  0 <= a < @turns.size and 0 <= b < @turns.size and 0 <= @turns[a] < @turns[b]
+}
+
+// Whether every record with the key was held back before the one at `index`. The order rules out
+// records that are only held back because of each other.
+pub spec fn Report.all_fell_before(self, records: [Record<K>], key: K, index: Int) -> Bool {
+  records.size == @verdicts.size and every other, record in records {
+    if record.key == key {
+      @verdicts[other] is :held(_) and @order.is_before(other, index)
+    }
+  }
+}
+
+// Whether the steps start at the record `from`, give each record's own cause, and go on to the
+// record that each cause names. The last one names `next`, which is none at a root cause.
+pub spec fn Report.is_trail(self, steps: [Step<K>], from: Size, next: Size?) -> Bool {
+  if steps.is_empty() { return next == from }
+  steps[0].index == from
+    and (every step in steps {
+      step.index < @verdicts.size and @verdicts[step.index] == :held(step.cause)
+    })
+    and (every at in 1..steps.size { named_by(steps[at - 1].cause) == steps[at].index })
+    and named_by(steps[steps.size - 1].cause) == next
+}
+
+spec fn named_by<K: Key + Copy + Owned>(cause: Cause<K>) -> Size? {
+  if cause is :depends(_, other) { other } else { none }
+}

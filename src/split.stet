@@ -64,6 +64,8 @@ pub fn split<Row: Owned, K: Key + Copy + Owned>(
 }
 
 fn accepted_keys<K: Key + Copy + Owned>(records: [Record<K>], verdicts: [Verdict<K>]) -> Set<K> {
+  require verdicts.size == records.size
+
   var keys = Set<K>()
   for index, record in records {
     if verdicts[index] is :accepted(_) and record.key is some(key) { keys.add(key) }

@@ -11,10 +11,11 @@ fn spread<K: Key + Copy + Owned>(
   existing: Set<K>,
   groups: Groups<K>,
   edit causes: [Cause<K>?],
-) {
+) -> ProofOnly<FallOrder> {
   proved require groups.fit(records), causes.size == records.size
   claim terminates
   claim only_adds(old causes, causes)
+  claim only_adds_dependents(records, existing, groups.of_record, old causes, causes, result)
   claim every index, record in records {
     if causes[index] is none {
       every reference in record.references {
@@ -42,9 +43,14 @@ fn spread<K: Key + Copy + Owned>(
     if count == 0 and groups.of_record[group] == group { lost.push_back(group) }
   }
 
+  spec var order = FallOrder { turns: causes.map(_ => 0) }
+  spec var turn = 1
+
   // Taking the groups in the order that they were lost keeps the chains of causes short.
   while lost.pop_front() is some(group) {
     invariant only_adds(old causes, causes)
+    invariant only_adds_dependents(records, existing, groups.of_record, old causes, causes, order)
+    invariant order.turns.size == records.size and every each in order.turns { 0 <= each < turn }
     invariant are_counts(groups.of_record, causes, standing, records.size)
     invariant every at in lost.items() {
       at < records.size and standing[at] == 0 and groups.of_record[at] == at
@@ -61,6 +67,8 @@ fn spread<K: Key + Copy + Owned>(
     spec work = lost.size + causes.count(cause => cause is none)
     for done, need in needs[group] {
       invariant only_adds(old causes, causes)
+      invariant only_adds_dependents(records, existing, groups.of_record, old causes, causes, order)
+      invariant order.turns.size == records.size and every each in order.turns { 0 <= each < turn }
       invariant are_counts(groups.of_record, causes, standing, records.size)
       invariant standing[group] == 0
       invariant every at in lost.items() {
@@ -87,11 +95,15 @@ fn spread<K: Key + Copy + Owned>(
         one_falls(groups.of_record, before, causes, need.index, at, records.size)
       }
 
+      spec order = FallOrder { turns: order.turns.with_item_at(need.index, turn) }
+      spec turn += 1
       own_group = groups.of_record[need.index]
       standing[own_group] -= 1
       if standing[own_group] == 0 { lost.push_back(own_group) }
     }
   }
+
+  proof_only(order)
 }
 
 fn needs_by_group<K: Key + Copy + Owned>(

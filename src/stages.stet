@@ -8,8 +8,60 @@ spec fn only_adds<K: Key + Copy + Owned>(before: [Cause<K>?], after: [Cause<K>?]
     and every index, cause in before { cause is none or after[index] == cause }
 }
 
-spec fn needs_batch<K: Key + Copy + Owned>(reference: Reference<K>, existing: Set<K>) -> Bool {
-  reference.is_required and not existing.has(reference.target)
+// Whether each cause is true, and doesn't rest on another record's verdict.
+spec fn are_roots<K: Key + Copy + Owned>(
+  records: [Record<K>],
+  existing: Set<K>,
+  duplicates: Duplicates,
+  causes: [Cause<K>?],
+) -> Bool {
+  every index, found in causes {
+    if found is some(cause) {
+      is_true_of_batch(records, existing, index, cause)
+        and cause is not :depends(_, _)
+        and (duplicates is :hold_all or cause is not :duplicate(_, _))
+    }
+  }
+}
+
+spec fn only_adds_duplicates<K: Key + Copy + Owned>(
+  records: [Record<K>],
+  before: [Cause<K>?],
+  after: [Cause<K>?],
+) -> Bool {
+  before.size == records.size and after.size == records.size and every index, found in after {
+    if before[index] is none and found is some(cause) {
+      cause is :duplicate(key, other)
+        and records[index].key == key
+        and are_rivals(records, index, other)
+    }
+  }
+}
+
+// Whether each new cause is a true `depends`, on a group whose records all fell at earlier turns.
+spec fn only_adds_dependents<K: Key + Copy + Owned>(
+  records: [Record<K>],
+  existing: Set<K>,
+  group_of: [Size],
+  before: [Cause<K>?],
+  after: [Cause<K>?],
+  order: FallOrder,
+) -> Bool {
+  before.size == records.size
+    and after.size == records.size
+    and group_of.size == records.size
+    and every index, found in after {
+      if before[index] is none and found is some(cause) {
+        is_true_of_batch(records, existing, index, cause)
+          and cause is :depends(_, group)
+          and group_of[group] == group
+          and every other in 0..records.size {
+            if group_of[other] == group {
+              after[other] is not none and order.is_before(other, index)
+            }
+          }
+      }
+    }
 }
 
 // Whether each need is a real one, and is listed under the group that it needs.
