@@ -79,16 +79,7 @@ pub fn check<K: Key + Copy + Owned>(
   }
 
   // Each cause is true, and no record is held back for a key that the import has.
-  claim every index, verdict in result.verdicts {
-    if verdict is :held(cause) {
-      is_true_of_batch(records, existing, index, cause) and match cause {
-        :duplicate(_, other) =>
-          duplicates is :hold_all or (other < index and result.verdicts[other] is :accepted(_))
-        :depends(link, _) => result.all_fell_before(records, link.target, index)
-        :invalid(_) | :exists(_) | :dangling(_) => true
-      }
-    }
-  }
+  claim result.is_justified(records, existing, duplicates)
 
   groups = Groups.of(records)
   var causes = records.map(record => own_fault(record, existing, groups))

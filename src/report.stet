@@ -51,7 +51,7 @@ pub fn Report.chain(self, index: Size) -> List<Step<K>> {
   while @verdicts[at] is :held(cause) {
     invariant at < @verdicts.size and @is_trail(steps, index, at)
     invariant steps.is_empty() or @verdicts[at] is :held(_)
-    decreases if 0 <= at < @order.turns.size { max(@order.turns[at], 0) } else { 0 }
+    decreases @turn_of(at)
 
     steps.push(Step { index: at, cause })
     :depends(_, other) = cause else break

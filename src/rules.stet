@@ -29,6 +29,25 @@ pub spec fn are_rivals<K: Key + Copy + Owned>(records: [Record<K>], a: Int, b: I
     and records[a].key == records[b].key
 }
 
+// Whether every record that's held back has a true cause.
+pub spec fn Report.is_justified(
+  self,
+  records: [Record<K>],
+  existing: Set<K>,
+  duplicates: Duplicates,
+) -> Bool {
+  @verdicts.size == records.size and every index, verdict in @verdicts {
+    if verdict is :held(cause) {
+      is_true_of_batch(records, existing, index, cause) and match cause {
+        :duplicate(_, other) =>
+          duplicates is :hold_all or (other < index and @verdicts[other] is :accepted(_))
+        :depends(link, _) => @all_fell_before(records, link.target, index)
+        :invalid(_) | :exists(_) | :dangling(_) => true
+      }
+    }
+  }
+}
+
 // Whether what a cause says about the records and the existing keys is so.
 pub spec fn is_true_of_batch<K: Key + Copy + Owned>(
   records: [Record<K>],
@@ -63,6 +82,8 @@ pub spec data FallOrder { turns: List<Int> }
 pub spec fn FallOrder.is_before(self, a: Int, b: Int) -> Bool {
   0 <= a < @turns.size and 0 <= b < @turns.size and 0 <= @turns[a] < @turns[b]
 }
+
+pub spec fn Report.turn_of(self, index: Int) -> Int { max(@order.turns.get(index) else 0, 0) }
 
 // Whether every record with the key was held back before the one at `index`. The order rules out
 // records that are only held back because of each other.
