@@ -1,6 +1,6 @@
 part of quarantine
 
-// The words that the claims of `check` are written in. None of them is compiled, and none calls the
+// The words that the public claims are written in. None of them is compiled, and none calls the
 // code that it judges.
 
 // Whether an accepted or an existing record has the key.
@@ -109,4 +109,19 @@ pub spec fn Report.is_trail(self, steps: [Step<K>], from: Size, next: Size?) -> 
 
 spec fn named_by<K: Key + Copy + Owned>(cause: Cause<K>) -> Size? {
   if cause is :depends(_, other) { other } else { none }
+}
+
+// Whether each of these is a row that's held back, as it was supplied, and none is listed twice.
+pub spec fn are_held_rows<Row: Owned, K: Key + Copy + Owned>(
+  rows: [Row],
+  verdicts: [Verdict<K>],
+  held: [Held<Row>],
+) -> Bool {
+  verdicts.size == rows.size
+    and (every each in held {
+      each.index < rows.size
+        and verdicts[each.index] is :held(_)
+        and identical(each.row, rows[each.index])
+    })
+    and every at in 1..held.size { held[at - 1].index < held[at].index }
 }

@@ -39,12 +39,24 @@ pub fn split<Row: Owned, K: Key + Copy + Owned>(
   clear: fn(edit Row, Reference<K>),
   duplicates: Duplicates = :keep_first,
 ) -> Split<Row, K> fails BadClear {
+  // As many rows come back as went in, and `held` has just those that are held back.
+  claim if succeeds {
+    result.accepted.size + result.held.size == (old rows).size
+      and result.held.size == result.report.verdicts.count(verdict => verdict is :held(_))
+      and are_held_rows(old rows, result.report.verdicts, result.held)
+  }
+
   records = rows.map(describe)
   report = check(records, existing, duplicates)
   imported = accepted_keys(records, report.verdicts)
 
   var accepted = List<Row>(), held = List<Held<Row>>()
   for index, row in take rows {
+    invariant accepted.size + held.size == index
+    invariant held.size == report.verdicts[..index].count(verdict => verdict is :held(_))
+    invariant are_held_rows(old rows, report.verdicts, held)
+    invariant every each in held { each.index < index }
+
     match report.verdicts[index] {
       :held(_) => held.push(Held { index, row })
       :accepted([]) => accepted.push(row)
