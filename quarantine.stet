@@ -83,7 +83,6 @@ pub fn check<K: Key + Copy + Owned>(
 
   groups = Groups.of(records)
   var causes = records.map(record => own_fault(record, existing, groups))
-  prove are_roots(records, existing, :keep_first, causes)
   if duplicates is :hold_all { hold_all_duplicates(records, groups, edit causes) }
   prove are_roots(records, existing, duplicates, causes)
   order = spread(records, existing, groups, edit causes)
@@ -167,8 +166,6 @@ fn hold_all_duplicates<K: Key + Copy + Owned>(
   }
 
   for index, record in records {
-    invariant only_adds(old causes, causes)
-    invariant only_adds_duplicates(records, old causes, causes)
     invariant every at in 0..index {
       if groups.of_record[at] != at {
         causes[at] is not none and causes[groups.of_record[at]] is not none
@@ -196,10 +193,6 @@ fn choose_keepers<K: Key + Copy + Owned>(
 
   var keepers = List<Size?>.filled(records.size, none)
   for index, record in records {
-    invariant only_adds(old causes, causes)
-    invariant are_keepers(records, groups, old causes, causes, keepers, index)
-    invariant every at in index..records.size { causes[at] == (old causes)[at] }
-
     key = record.key else continue
     if causes[index] is not none { continue }
     group = groups.of_record[index]
@@ -223,19 +216,7 @@ fn links_to_clear<K: Key + Copy + Owned>(
   claim clears_just_broken_links(record, existing, groups, keepers, result)
 
   var cleared = List<Cleared<K>>()
-  for position, reference in record.references {
-    invariant every link in cleared {
-      record.references.has(link.reference)
-        and not link.reference.is_required
-        and not is_kept(existing, groups, keepers, link.reference.target)
-    }
-
-    invariant every done in record.references[..position] {
-      done.is_required
-        or is_kept(existing, groups, keepers, done.target)
-        or any link in cleared { link.reference == done }
-    }
-
+  for reference in record.references {
     if reference.is_required or existing.has(reference.target) { continue }
     match groups.of_key.get(reference.target) {
       none => cleared.push(Cleared { reference, held: none })

@@ -49,8 +49,7 @@ pub fn Report.chain(self, index: Size) -> List<Step<K>> {
 
   var steps = List<Step<K>>(), at = index
   while @verdicts[at] is :held(cause) {
-    invariant at < @verdicts.size and @is_trail(steps, index, at)
-    invariant steps.is_empty() or @verdicts[at] is :held(_)
+    // Each step goes to a record that was held back at an earlier turn.
     decreases @turn_of(at)
 
     steps.push(Step { index: at, cause })

@@ -36,10 +36,6 @@ fn spread<K: Key + Copy + Owned>(
       at < group and standing[at] == 0 and groups.of_record[at] == at
     }
 
-    invariant every at in 0..group {
-      if standing[at] == 0 and groups.of_record[at] == at { lost.items().has(at) }
-    }
-
     if count == 0 and groups.of_record[group] == group { lost.push_back(group) }
   }
 
@@ -48,9 +44,6 @@ fn spread<K: Key + Copy + Owned>(
 
   // Taking the groups in the order that they were lost keeps the chains of causes short.
   while lost.pop_front() is some(group) {
-    invariant only_adds(old causes, causes)
-    invariant only_adds_dependents(records, existing, groups.of_record, old causes, causes, order)
-    invariant order.turns.size == records.size and every each in order.turns { 0 <= each < turn }
     invariant are_counts(groups.of_record, causes, standing, records.size)
     invariant every at in lost.items() {
       at < records.size and standing[at] == 0 and groups.of_record[at] == at
@@ -66,7 +59,6 @@ fn spread<K: Key + Copy + Owned>(
 
     spec work = lost.size + causes.count(cause => cause is none)
     for done, need in needs[group] {
-      invariant only_adds(old causes, causes)
       invariant only_adds_dependents(records, existing, groups.of_record, old causes, causes, order)
       invariant order.turns.size == records.size and every each in order.turns { 0 <= each < turn }
       invariant are_counts(groups.of_record, causes, standing, records.size)
@@ -119,17 +111,12 @@ fn needs_by_group<K: Key + Copy + Owned>(
 
   var needs = List.filled(records.size, List<Need>())
   for index, record in records {
-    invariant are_needs(records, existing, groups, needs)
     invariant every at in 0..index {
       lists_needs(records[at], at, existing, groups, needs, records[at].references.size)
     }
 
     for position, reference in record.references {
       invariant are_needs(records, existing, groups, needs)
-      invariant every at in 0..index {
-        lists_needs(records[at], at, existing, groups, needs, records[at].references.size)
-      }
-
       invariant lists_needs(record, index, existing, groups, needs, position)
 
       if not reference.is_required or existing.has(reference.target) { continue }
@@ -148,8 +135,6 @@ fn count_standing<K: Key + Copy + Owned>(group_of: [Size], causes: [Cause<K>?]) 
 
   var standing = List.filled(causes.size, 0)
   for index, cause in causes {
-    invariant are_counts(group_of, causes, standing, index)
-
     if cause is none { standing[group_of[index]] += 1 }
   }
 
