@@ -76,13 +76,14 @@ pub spec fn needs_batch<K: Key + Copy + Owned>(reference: Reference<K>, existing
   reference.is_required and not existing.has(reference.target)
 }
 
-// The turn at which rejection reached each record, which is 0 for those that it didn't spread to.
+// The turn at which rejection reached each record, or 0 if it didn't spread to that one.
 pub spec data FallOrder { turns: List<Int> }
 
 pub spec fn FallOrder.is_before(self, a: Int, b: Int) -> Bool {
   0 <= a < @turns.size and 0 <= b < @turns.size and 0 <= @turns[a] < @turns[b]
 }
 
+// A number that falls with each step along a chain of causes.
 pub spec fn Report.turn_of(self, index: Int) -> Int { max(@order.turns.get(index) else 0, 0) }
 
 // Whether every record with the key was held back before the one at `index`. The order rules out

@@ -6,6 +6,7 @@ type Need { index: Size, position: Size }
 
 // Holds back each record that requires a key whose records are all held back, until there are no
 // more. Every record stands until it's shown that it can't, which is what lets a sound loop in.
+// The order that it returns is only for proofs.
 fn spread<K: Key + Copy + Owned>(
   records: [Record<K>],
   existing: Set<K>,
@@ -16,25 +17,13 @@ fn spread<K: Key + Copy + Owned>(
   claim terminates
   claim only_adds(old causes, causes)
   claim only_adds_dependents(records, existing, groups.of_record, old causes, causes, result)
-  claim every index, record in records {
-    if causes[index] is none {
-      every reference in record.references {
-        if needs_batch(reference, existing) and groups.of_key.get(reference.target) is some(group) {
-          any other in 0..records.size {
-            groups.of_record[other] == group and causes[other] is none
-          }
-        }
-      }
-    }
-  }
+  claim has_settled(records, existing, groups, causes)
 
   needs = needs_by_group(records, existing, groups)
   var standing = count_standing(groups.of_record, causes)
   var lost = Deque<Size>()
   for group, count in standing {
-    invariant every at in lost.items() {
-      at < group and standing[at] == 0 and groups.of_record[at] == at
-    }
+    invariant are_lost(lost.items(), groups.of_record, standing)
 
     if count == 0 and groups.of_record[group] == group { lost.push_back(group) }
   }
@@ -45,16 +34,8 @@ fn spread<K: Key + Copy + Owned>(
   // Taking the groups in the order that they were lost keeps the chains of causes short.
   while lost.pop_front() is some(group) {
     invariant are_counts(groups.of_record, causes, standing, records.size)
-    invariant every at in lost.items() {
-      at < records.size and standing[at] == 0 and groups.of_record[at] == at
-    }
-
-    invariant every at in 0..records.size {
-      if standing[at] == 0 and groups.of_record[at] == at {
-        lost.items().has(at) or all_held(needs[at], causes)
-      }
-    }
-
+    invariant are_lost(lost.items(), groups.of_record, standing)
+    invariant misses_no_loss(lost.items(), none, groups.of_record, standing, needs, causes)
     decreases lost.size + causes.count(cause => cause is none)
 
     spec work = lost.size + causes.count(cause => cause is none)
@@ -62,33 +43,18 @@ fn spread<K: Key + Copy + Owned>(
       invariant only_adds_dependents(records, existing, groups.of_record, old causes, causes, order)
       invariant order.turns.size == records.size and every each in order.turns { 0 <= each < turn }
       invariant are_counts(groups.of_record, causes, standing, records.size)
-      invariant standing[group] == 0
-      invariant every at in lost.items() {
-        at < records.size and standing[at] == 0 and groups.of_record[at] == at
-      }
-
-      invariant every at in 0..records.size {
-        if standing[at] == 0 and groups.of_record[at] == at {
-          at == group or lost.items().has(at) or all_held(needs[at], causes)
-        }
-      }
-
+      invariant are_lost(lost.items(), groups.of_record, standing) and standing[group] == 0
+      invariant misses_no_loss(lost.items(), group, groups.of_record, standing, needs, causes)
       invariant all_held(needs[group][..done], causes)
       invariant lost.size + causes.count(cause => cause is none) <= work
 
       if causes[need.index] is not none { continue }
       spec before = causes
       causes[need.index] = :depends(records[need.index].references[need.position], group)
-      prove every at in 0..records.size {
-        standing_in(groups.of_record, causes, at, records.size)
-          == standing_in(groups.of_record, before, at, records.size)
-            - Int(at == groups.of_record[need.index])
-      } by {
-        one_falls(groups.of_record, before, causes, need.index, at, records.size)
-      }
-
+      proof one_falls(groups.of_record, before, causes, need.index, records.size)
       spec order = FallOrder { turns: order.turns.with_item_at(need.index, turn) }
       spec turn += 1
+
       own_group = groups.of_record[need.index]
       standing[own_group] -= 1
       if standing[own_group] == 0 { lost.push_back(own_group) }

@@ -140,17 +140,66 @@ proof fn one_falls<K: Key + Copy + Owned>(
   before: [Cause<K>?],
   after: [Cause<K>?],
   fallen: Int,
-  group: Int,
   count: Int,
 ) {
   require 0 <= count <= before.size, group_of.size == before.size, after.size == before.size
   require 0 <= fallen < before.size, before[fallen] is none, after[fallen] is not none
   require every index in 0..before.size { index == fallen or after[index] == before[index] }
-  claim standing_in(group_of, after, group, count)
-    == standing_in(group_of, before, group, count)
-      - Int(fallen < count and group == group_of[fallen])
+  claim every group in 0..before.size {
+    standing_in(group_of, after, group, count)
+      == standing_in(group_of, before, group, count)
+        - Int(fallen < count and group == group_of[fallen])
+  }
 
-  if count > 0 { one_falls(group_of, before, after, fallen, group, count - 1) }
+  if count > 0 { one_falls(group_of, before, after, fallen, count - 1) }
+}
+
+// Whether each of these is a group with no record left standing.
+spec fn are_lost(lost: [Size], group_of: [Size], standing: [Int]) -> Bool {
+  group_of.size == standing.size and every group in lost {
+    group < standing.size and group_of[group] == group and standing[group] == 0
+  }
+}
+
+// Whether each group with no record left standing is queued, is in hand or has been dealt with.
+spec fn misses_no_loss<K: Key + Copy + Owned>(
+  queued: [Size],
+  in_hand: Size?,
+  group_of: [Size],
+  standing: [Int],
+  needs: [List<Need>],
+  causes: [Cause<K>?],
+) -> Bool {
+  group_of.size == standing.size
+    and needs.size == standing.size
+    and every group in 0..standing.size {
+      if group_of[group] == group and standing[group] == 0 {
+        queued.has(group) or in_hand == group or all_held(needs[group], causes)
+      }
+    }
+}
+
+// Whether each group that a standing record needs still has a record standing.
+spec fn has_settled<K: Key + Copy + Owned>(
+  records: [Record<K>],
+  existing: Set<K>,
+  groups: Groups<K>,
+  causes: [Cause<K>?],
+) -> Bool {
+  groups.of_record.size == records.size
+    and causes.size == records.size
+    and every index, record in records {
+      if causes[index] is none {
+        every reference in record.references {
+          if needs_batch(reference, existing)
+              and groups.of_key.get(reference.target) is some(group) {
+            any other in 0..records.size {
+              groups.of_record[other] == group and causes[other] is none
+            }
+          }
+        }
+      }
+    }
 }
 
 // Whether each key that stood among the first `count` records is left with just one, its keeper.
