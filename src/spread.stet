@@ -33,6 +33,7 @@ fn spread<K: Key + Copy + Owned>(
 
   // Taking the groups in the order that they were lost keeps the chains of causes short.
   while lost.pop_front() is some(group) {
+    // The counts stay exact, so a group is lost just when its last record falls.
     invariant are_counts(groups.of_record, causes, standing, records.size)
     invariant are_lost(lost.items(), groups.of_record, standing)
     invariant misses_no_loss(lost.items(), none, groups.of_record, standing, needs, causes)
