@@ -3,7 +3,7 @@
 
 pub module
 
-must only panic explicitly
+must not panic
 
 part src/groups, src/report, src/rules, src/split, src/spread, src/stages
 
