@@ -10,6 +10,9 @@
 - **Can a record have a second unique key, such as an e-mail address?** No, it has at most one key,
   which may be made of several parts. With two, finding the fewest records to hold back is NP-hard.
   A caller who finds such a clash marks the record as invalid.
+- **May `clear` move a sound link to another field?** No, `split` fails, since it can't tell that from
+  losing the link. That also refuses fields such as "friends[2]" when clearing renumbers them. A
+  caller who needs either can use `check`, and do the clearing.
 
 ## Rules that must always hold
 1. No reference in my import dangles: each one that an accepted record keeps leads to an accepted
@@ -17,7 +20,8 @@
 2. Nothing that I marked as invalid gets in, and no key ends up on two records.
 3. Every record that I supply comes back exactly once, as accepted or as held back.
 4. No more is held back than has to be. In particular, a sound loop gets in whole.
-5. A link is cleared only if I made it optional and it leads nowhere, and I am told which.
+5. A link is cleared only if I made it optional and it leads nowhere, and I am told which. That
+   holds of the rows that `split` returns too, even if my own `clear` slips.
 6. Every record that is held back has a true chain of causes, which ends at something I can mend.
 
 ## Other rules

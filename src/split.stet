@@ -14,7 +14,13 @@ pub data Held<Row: Owned> { index: Size, row: Row }
 // The caller's `clear` left the row at `index` unfit to import.
 pub data BadClear { index: Size, fault: ClearFault }
 
-pub type ClearFault = changed_key | made_invalid(problem: Text) | left_dangling(field: Text)
+pub type ClearFault =
+  | changed_key
+  | made_invalid(problem: Text)
+  // It left a link that leads nowhere, or put one in.
+  | left_dangling(field: Text)
+  // It took out a link that leads to an accepted or an existing record.
+  | dropped_sound_link(field: Text)
 
 BadClear is Shown {
   fn text(self) -> Text {
@@ -22,6 +28,7 @@ BadClear is Shown {
       :changed_key => "has another key"
       :made_invalid(problem) => "is invalid: {problem}"
       :left_dangling(field) => "still has a dangling {field}"
+      :dropped_sound_link(field) => "has also lost a sound {field}"
     }
 
     "after its links were cleared, the row at index {@index} {outcome}"
@@ -31,7 +38,7 @@ BadClear is Shown {
 // Checks a batch of the caller's own rows, and parts them into those to import and those to hold
 // back. `describe` gives a row's key and references, and `clear` takes an optional link out of a
 // row. A row that was given to `clear` is described again, so that a slip there can't let a
-// dangling link into the import.
+// dangling link into the import, or lose a sound one.
 pub fn split<Row: Owned, K: Key + Copy + Owned>(
   take rows: List<Row>,
   existing: Set<K>,
@@ -63,7 +70,8 @@ pub fn split<Row: Owned, K: Key + Copy + Owned>(
       :accepted(cleared) => {
         var mended = row
         for link in cleared { clear(edit mended, link.reference) }
-        if clear_fault(records[index], describe(mended), existing, imported) is some(fault) {
+        after = describe(mended)
+        if clear_fault(records[index], cleared, after, existing, imported) is some(fault) {
           fail BadClear { index, fault }
         }
 
@@ -88,6 +96,7 @@ fn accepted_keys<K: Key + Copy + Owned>(records: [Record<K>], verdicts: [Verdict
 
 fn clear_fault<K: Key + Copy + Owned>(
   before: Record<K>,
+  cleared: [Cleared<K>],
   after: Record<K>,
   existing: Set<K>,
   imported: Set<K>,
@@ -95,9 +104,54 @@ fn clear_fault<K: Key + Copy + Owned>(
   if after.key != before.key { return :changed_key }
   if after.problem is some(problem) { return :made_invalid(problem) }
   for reference in after.references {
-    if not imported.has(reference.target) and not existing.has(reference.target) {
-      return :left_dangling(reference.field)
+    if not is_sound(reference, existing, imported) { return :left_dangling(reference.field) }
+  }
+
+  if keeps_the_rest(before.references, cleared, after.references) { return none }
+  link = try dropped_link(before.references, after.references, existing, imported)
+  :dropped_sound_link(link.field)
+}
+
+fn is_sound<K: Key + Copy + Owned>(link: Reference<K>, existing: Set<K>, imported: Set<K>) -> Bool {
+  imported.has(link.target) or existing.has(link.target)
+}
+
+// Whether every link but the cleared ones is still there, in its old order. That's what most
+// `clear` functions leave, and it spares building a map for each row.
+fn keeps_the_rest<K: Key + Copy + Owned>(
+  before: [Reference<K>],
+  cleared: [Cleared<K>],
+  after: [Reference<K>],
+) -> Bool {
+  var kept = 0, gone = 0
+  for link in before {
+    if kept < after.size and after[kept] == link {
+      kept += 1
+    } else if gone < cleared.size and cleared[gone].reference == link {
+      gone += 1
+    } else {
+      return false
     }
+  }
+
+  true
+}
+
+// Finds a sound link that a row has fewer of than it had. A link is known by its field and its
+// target, since clearing one may well change whether `describe` calls another required.
+fn dropped_link<K: Key + Copy + Owned>(
+  before: [Reference<K>],
+  after: [Reference<K>],
+  existing: Set<K>,
+  imported: Set<K>,
+) -> Reference<K>? {
+  var unmatched = Map<(Text, K), Int>()
+  for link in after { unmatched.increment((link.field, link.target)) }
+  for link in before {
+    if not is_sound(link, existing, imported) { continue }
+    left = unmatched.get((link.field, link.target)) else 0
+    if left <= 0 { return link }
+    unmatched[(link.field, link.target)] = left - 1
   }
 
   none

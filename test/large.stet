@@ -65,4 +65,28 @@ fn main() {
   })
 
   run("a tree with half its optional links cleared", scattered, size, 0)
+  run_hub()
+}
+
+// One row links to all the others and to one that's missing. Its `clear` reverses the links that
+// stay, so that `split` can't tell from their order that none was lost.
+fn run_hub() {
+  var records = List.filled_by(size, n => Record<Text> { key: key(n) })
+  records[0].references = List.filled_by(size, n => optional("friend", key(n + 1)))
+
+  start = Clock.monotonic()
+  parts = quarantine.split(
+    records,
+    Set(),
+    record => record,
+    (edit record, link) => {
+      record.references.retain(reference => reference != link)
+      record.references.reverse()
+    },
+  )
+
+  Console.print("one row with a million links: {Clock.monotonic() - start}")
+  if parts.accepted.size != size or parts.accepted[0].references.size != size - 1 {
+    panic("the row with a million links should lose just one")
+  }
 }

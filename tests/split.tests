@@ -1,4 +1,4 @@
-import quarantine { BadClear, Held, Record, Reference }
+import quarantine { BadClear, ClearFault, Held, Record, Reference }
 
 data Person { name: Text, boss: Text? = none, friends: List<Text> = [], age: Int = 30 }
 
@@ -38,11 +38,33 @@ test "the choice about duplicates is passed on" {
 
 test "a link may be replaced by one that resolves" {
   stand_in = each("di", "eve")
-  parts = quarantine.split(people(), existing(), describe, (edit person, _) => {
-    person.friends = [stand_in]
+  parts = quarantine.split(people(), existing(), describe, (edit person, link) => {
+    for edit friend in person.friends {
+      if friend == link.target { friend = stand_in }
+    }
   })
 
-  expect parts.accepted[0].friends == [stand_in]
+  expect parts.accepted[0].friends == [stand_in, "di", stand_in, "eve"]
+}
+
+test "a clear may put the remaining links in another order" {
+  parts = quarantine.split(people(), existing(), describe, (edit person, link) => {
+    unfriend(edit person, link)
+    person.friends.sort_with((a, b) => a > b)
+  })
+
+  expect parts.accepted[0].friends == ["eve", "di"]
+}
+
+test "a link may become required once another is cleared" {
+  rows = [Person { name: "bo", friends: ["nobody", "eve"] }]
+  parts = quarantine.split(rows, existing(), person => {
+    var record = describe(person)
+    if person.friends.size == 1 { record.references[0].is_required = true }
+    record
+  }, unfriend)
+
+  expect parts.accepted == [Person { name: "bo", friends: ["eve"] }]
 }
 
 test "a clear that leaves the link is refused" {
@@ -66,9 +88,41 @@ test "a clear that makes the row invalid is refused" {
   }) fails BadClear { index: 1, fault: :made_invalid("not born") }
 }
 
+test "a clear that also takes out a sound friend is refused" {
+  // Bo's friend Di is in the batch, and Eve exists. Eve stays on as the boss.
+  left: List<Text> = each([], ["di"], ["eve"], ["di", "di"])
+  expect quarantine.split(people(), existing(), describe, (edit person, _) => {
+    person.friends = left
+  }) fails BadClear { index: 1, fault: :dropped_sound_link("friend") }
+}
+
+test "a clear that takes out, redirects or moves a required link is refused" {
+  boss: Text? = each(none, "di")
+  expect quarantine.split(people(), existing(), describe, (edit person, link) => {
+    unfriend(edit person, link)
+    person.friends.push("eve")
+    person.boss = boss
+  }) fails BadClear { index: 1, fault: :dropped_sound_link("boss") }
+}
+
+test "a clear that takes out one of two equal links is refused" {
+  rows = [Person { name: "bo", friends: ["eve", "nobody", "eve"] }]
+  expect quarantine.split(rows, existing(), describe, (edit person, link) => {
+    unfriend(edit person, link)
+    person.friends.dedup()
+  }) fails BadClear { index: 0, fault: :dropped_sound_link("friend") }
+}
+
 test "a refusal says which row and why" {
-  expect "{BadClear { index: 1, fault: :left_dangling("friend") }}"
-    == "after its links were cleared, the row at index 1 still has a dangling friend"
+  (fault, words) = each(
+    (ClearFault.changed_key, "has another key"),
+    (:made_invalid("not born"), "is invalid: not born"),
+    (:left_dangling("friend"), "still has a dangling friend"),
+    (:dropped_sound_link("boss"), "has also lost a sound boss"),
+  )
+
+  expect "{BadClear { index: 1, fault }}"
+    == "after its links were cleared, the row at index 1 {words}"
 }
 
 type Name = ann | bo | cy | di | eve
