@@ -30,4 +30,9 @@
   required record that's held back, and a key that an earlier record keeps.
 - If a record requires several that are held back, its chain goes through the one that rejection
   reached first. If that key has several records, the chain goes through the first of them.
+- Rejection starts from the keys whose records all have faults of their own, in the order of their
+  first records. It takes one lost key at a time, and holds back the records that require it in the
+  batch's order. A key joins the end of that queue when its last record is held back.
+- If a record requires the same lost key twice, its cause names the first of those references.
+- Under `:hold_all`, a duplicate's cause names the first other record with its key.
 - A record may refer to itself.

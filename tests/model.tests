@@ -1,5 +1,6 @@
-// Compares the package with the spec's own words, by trying every subset of a small batch.
-import quarantine { Cleared, Duplicates, Record, Reference, Report, Step }
+// Compares the package with the spec's own words, by trying every subset of a small batch, and with
+// the rules in NOTES.md on which cause a record is given.
+import quarantine { Cause, Cleared, Duplicates, Record, Reference, Report, Step }
 import random
 
 type Batch { records: List<Record<Int>>, existing: Set<Int>, duplicates: Duplicates }
@@ -63,6 +64,63 @@ fn Batch.is_unmet(self, accepted: [Int], record: Record<Int>, link: Reference<In
   record.references.has(link) and link.is_required and not @resolves(accepted, link.target)
 }
 
+// The first fault that a record has whatever becomes of the others.
+fn Batch.own_fault(self, index: Int) -> Cause<Int>? {
+  record = @records[index]
+  if record.problem is some(problem) { return :invalid(problem) }
+  if record.key is some(key) and @existing.has(key) { return :exists(key) }
+  for link in record.references {
+    if link.is_required and not @existing.has(link.target) and @with_key(link.target).is_empty() {
+      return :dangling(link)
+    }
+  }
+
+  if @duplicates is :keep_first { return none }
+  key = try record.key
+  :duplicate(key, try @with_key(key).first_where(other => other != index))
+}
+
+// Adds the new keys whose records are all held back, in the order of their first records.
+fn Batch.note_lost_keys(self, causes: [Cause<Int>?], edit lost: List<Int>) {
+  for record in @records {
+    if record.key is some(key) and not @existing.has(key) {
+      if @with_key(key).all(index => causes[index] is not none) { lost.push_unique(key) }
+    }
+  }
+}
+
+// The one cause that each record should be given, or none if it's accepted.
+fn Batch.causes(self) -> List<Cause<Int>?> {
+  var causes = List.filled_by(@records.size, index => @own_fault(index))
+  var lost = List<Int>(), done = 0
+  @note_lost_keys(causes, edit lost)
+  while done < lost.size {
+    key = lost[done]
+    for index, record in @records {
+      if causes[index] is not none { continue }
+      link =
+        record.references.first_where(link => link.is_required and link.target == key) else continue
+      causes[index] = :depends(link, @with_key(key)[0])
+      @note_lost_keys(causes, edit lost)
+    }
+
+    done += 1
+  }
+
+  for index, record in @records {
+    key = record.key else continue
+    keeper = @with_key(key).first_where(other => causes[other] is none) else continue
+    if causes[index] is none and keeper != index { causes[index] = :duplicate(key, keeper) }
+  }
+
+  causes
+}
+
+fn expect_chosen_causes(batch: Batch, report: Report<Int>) {
+  given = report.verdicts.map(verdict => if verdict is :held(cause) { some(cause) } else { none })
+  expect given == batch.causes()
+}
+
 fn expect_true_chain(batch: Batch, accepted: [Int], report: Report<Int>, index: Int) {
   var next: Int? = index
   for step in report.chain(index) {
@@ -78,6 +136,7 @@ fn expect_as_specified(batch: Batch) {
   report = quarantine.check(batch.records, batch.existing, batch.duplicates)
   accepted = batch.best_import()
   expect report.verdicts.size == batch.records.size
+  expect_chosen_causes(batch, report)
   for index, verdict in report.verdicts {
     if accepted.has(index) {
       expect verdict == :accepted(batch.links_to_clear(accepted, index))
@@ -145,4 +204,48 @@ fn random_batch(edit rng: random.Rng, duplicates: Duplicates) -> Batch {
 test "random batches come out as specified" (seed: u32, duplicates: Duplicates) {
   var rng = random.new(seed)
   for _ in 0..10 { expect_as_specified(random_batch(edit rng, duplicates)) }
+}
+
+// Few records are at fault and most require several others, so that rejection has far to go and
+// reaches a record by several ways. The first `keys` records have a key each, and the rest reuse
+// them.
+fn tangled_batch(edit rng: random.Rng, size: Int, keys: Int, duplicates: Duplicates) -> Batch {
+  var records = List<Record<Int>>()
+  for index in 0..size {
+    var record = Record<Int> { key: if index < keys { index } else { rng.below(keys) } }
+    if rng.below(10) == 0 { record.problem = "problem {index}" }
+    for position in 0..=rng.below(3) {
+      record.references.push(quarantine.required("f{position}", rng.below(keys + 1)))
+    }
+
+    records.push(record)
+  }
+
+  rng.shuffle(edit records)
+  Batch { records, existing: Set.of([rng.below(3 * keys)]), duplicates }
+}
+
+test "a tangled batch gives each record the cause that the rules choose" (
+  seed: u32,
+  duplicates: Duplicates,
+) {
+  var rng = random.new(seed)
+  for keys in [12, 18, 24] {
+    batch = tangled_batch(edit rng, 24, keys, duplicates)
+    expect_chosen_causes(batch, quarantine.check(batch.records, batch.existing, duplicates))
+  }
+}
+
+test "where no key is shared, no chain goes a longer way round than it has to" (seed: u32) {
+  var rng = random.new(seed)
+  batch = tangled_batch(edit rng, 24, 24, :keep_first)
+  report = quarantine.check(batch.records, batch.existing)
+  for index, record in batch.records {
+    for link in record.references {
+      other = batch.with_key(link.target).first() else continue
+      if report.verdicts[other] is :held(_) and not batch.existing.has(link.target) {
+        expect 1 <= report.chain(index).size <= 1 + report.chain(other).size
+      }
+    }
+  }
 }
