@@ -78,6 +78,14 @@ pub fn check<K: Key + Copy + Owned>(
     }
   }
 
+  // The links to clear are the record's broken ones, in its order and as often as it has them.
+  claim every index, record in records {
+    if result.verdicts[index] is :accepted(cleared) {
+      references_of(cleared) == broken_links(records, existing, result.verdicts, record)
+        and every link in cleared { link.held == first_with_key(records, link.reference.target) }
+    }
+  }
+
   // Each cause is true, and no record is held back for a key that the import has.
   claim result.is_justified(records, existing, duplicates)
 
@@ -109,6 +117,11 @@ pub fn check<K: Key + Copy + Owned>(
 
   prove every key: K {
     resolves(records, existing, verdicts, key) == is_kept(existing, groups, keepers, key)
+  }
+
+  prove every record in records {
+    unkept_links(existing, groups, keepers, record.references)
+      == broken_links(records, existing, verdicts, record)
   }
 
   Report { verdicts, order }
@@ -216,7 +229,10 @@ fn links_to_clear<K: Key + Copy + Owned>(
   claim clears_just_broken_links(record, existing, groups, keepers, result)
 
   var cleared = List<Cleared<K>>()
-  for reference in record.references {
+  for position, reference in record.references {
+    invariant references_of(cleared)
+      == unkept_links(existing, groups, keepers, record.references[..position])
+
     if reference.is_required or existing.has(reference.target) { continue }
     match groups.of_key.get(reference.target) {
       none => cleared.push(Cleared { reference, held: none })

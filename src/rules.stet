@@ -15,6 +15,27 @@ pub spec fn resolves<K: Key + Copy + Owned>(
   }
 }
 
+// A record's optional links that lead to no accepted or existing record.
+pub spec fn broken_links<K: Key + Copy + Owned>(
+  records: [Record<K>],
+  existing: Set<K>,
+  verdicts: [Verdict<K>],
+  record: Record<K>,
+) -> [Reference<K>] {
+  record.references.filter(
+    link => not link.is_required and not resolves(records, existing, verdicts, link.target)
+  )
+}
+
+pub spec fn references_of<K: Key + Copy + Owned>(cleared: [Cleared<K>]) -> [Reference<K>] {
+  cleared.map(link => link.reference)
+}
+
+// The index of the first record with the key, if any has it.
+pub spec fn first_with_key<K: Key + Copy + Owned>(records: [Record<K>], key: K) -> Int? {
+  records.find_where(record => record.key == key)
+}
+
 // Whether a record is valid, and its key is new.
 pub spec fn is_admissible<K: Key + Copy + Owned>(record: Record<K>, existing: Set<K>) -> Bool {
   record.problem is none and not (record.key is some(key) and existing.has(key))

@@ -247,6 +247,15 @@ spec fn is_kept<K: Key + Copy + Owned>(
       and keepers[group] is not none)
 }
 
+spec fn unkept_links<K: Key + Copy + Owned>(
+  existing: Set<K>,
+  groups: Groups<K>,
+  keepers: [Size?],
+  links: [Reference<K>],
+) -> [Reference<K>] {
+  links.filter(link => not link.is_required and not is_kept(existing, groups, keepers, link.target))
+}
+
 spec fn clears_just_broken_links<K: Key + Copy + Owned>(
   record: Record<K>,
   existing: Set<K>,
@@ -254,11 +263,13 @@ spec fn clears_just_broken_links<K: Key + Copy + Owned>(
   keepers: [Size?],
   cleared: [Cleared<K>],
 ) -> Bool {
-  (every link in cleared {
-    record.references.has(link.reference)
-      and not link.reference.is_required
-      and not is_kept(existing, groups, keepers, link.reference.target)
-  })
+  references_of(cleared) == unkept_links(existing, groups, keepers, record.references)
+    and (every link in cleared {
+      record.references.has(link.reference)
+        and link.held == groups.of_key.get(link.reference.target)
+        and not link.reference.is_required
+        and not is_kept(existing, groups, keepers, link.reference.target)
+    })
     and every reference in record.references {
       reference.is_required
         or is_kept(existing, groups, keepers, reference.target)
