@@ -89,14 +89,31 @@ pub fn check<K: Key + Copy + Owned>(
   // Each cause is true, and no record is held back for a key that the import has.
   claim result.is_justified(records, existing, duplicates)
 
+  // Of several causes that apply, a record is given the one that ranks first.
+  claim every index, verdict in result.verdicts {
+    if verdict is :held(cause) {
+      ranks_first(records, existing, duplicates, index, cause)
+        and if duplicates is :keep_first and cause is :duplicate(_, _) {
+          every reference in records[index].references {
+            if reference.is_required {
+              resolves(records, existing, result.verdicts, reference.target)
+            }
+          }
+        }
+    }
+  }
+
   groups = Groups.of(records)
   var causes = records.map(record => own_fault(record, existing, groups))
   if duplicates is :hold_all { hold_all_duplicates(records, groups, edit causes) }
   prove are_roots(records, existing, duplicates, causes)
+  prove are_ranked(records, existing, duplicates, causes)
   order = spread(records, existing, groups, edit causes)
+  prove are_ranked(records, existing, duplicates, causes)
 
   // This comes last, so that a key isn't given to a record that then has to be held back.
   keepers = choose_keepers(records, groups, edit causes)
+  prove are_ranked(records, existing, duplicates, causes)
 
   var verdicts = List<Verdict<K>>()
   for index, record in records {
@@ -136,10 +153,11 @@ fn own_fault<K: Key + Copy + Owned>(
   claim if result is some(cause) {
     match cause {
       :invalid(problem) => record.problem == problem
-      :exists(key) => record.key == key and existing.has(key)
-      :dangling(link) => record.references.has(link)
-        and needs_batch(link, existing)
-        and not groups.of_key.has(link.target)
+      :exists(key) => record.problem is none and record.key == key and existing.has(key)
+      :dangling(link) => is_admissible(record, existing)
+        and link == record.references.first_where(
+          each => needs_batch(each, existing) and not groups.of_key.has(each.target)
+        )
       :duplicate(_, _) | :depends(_, _) => false
     }
   }

@@ -82,14 +82,64 @@ pub spec fn is_true_of_batch<K: Key + Copy + Owned>(
     :invalid(problem) => record.problem == problem
     :exists(key) => record.key == key and existing.has(key)
     :duplicate(key, other) => record.key == key and are_rivals(records, index, other)
-    :dangling(link) => record.references.has(link)
-      and needs_batch(link, existing)
-      and every each in records { each.key != link.target }
+    :dangling(link) => record.references.has(link) and dangles(records, existing, link)
     :depends(link, other) => record.references.has(link)
       and needs_batch(link, existing)
       and other < records.size
       and records[other].key == link.target
   }
+}
+
+// Whether the record has no fault that ranks above this cause, and the cause names the first
+// dangling reference or the first record that it could.
+pub spec fn ranks_first<K: Key + Copy + Owned>(
+  records: [Record<K>],
+  existing: Set<K>,
+  duplicates: Duplicates,
+  index: Int,
+  cause: Cause<K>,
+) -> Bool {
+  if not 0 <= index < records.size { return false }
+  record = records[index]
+  match cause {
+    :invalid(_) => true
+    :exists(_) => record.problem is none
+    :dangling(link) => is_admissible(record, existing)
+      and link == record.references.first_where(each => dangles(records, existing, each))
+    :duplicate(_, other) => is_faultless(records, existing, record)
+      and if duplicates is :hold_all { not has_rival_before(records, index, other) }
+    :depends(link, other) => is_faultless(records, existing, record)
+      and (duplicates is :keep_first or not has_rival_before(records, index, records.size))
+      and first_with_key(records, link.target) == other
+  }
+}
+
+// Whether a record is admissible, and has no dangling reference.
+pub spec fn is_faultless<K: Key + Copy + Owned>(
+  records: [Record<K>],
+  existing: Set<K>,
+  record: Record<K>,
+) -> Bool {
+  is_admissible(record, existing)
+    and every reference in record.references { not dangles(records, existing, reference) }
+}
+
+// Whether one of the first `count` records shares its key with the one at `index`.
+pub spec fn has_rival_before<K: Key + Copy + Owned>(
+  records: [Record<K>],
+  index: Int,
+  count: Int,
+) -> Bool {
+  any other in 0..count { are_rivals(records, index, other) }
+}
+
+// Whether a reference requires a key that's neither in the batch nor existing.
+pub spec fn dangles<K: Key + Copy + Owned>(
+  records: [Record<K>],
+  existing: Set<K>,
+  reference: Reference<K>,
+) -> Bool {
+  needs_batch(reference, existing) and every each in records { each.key != reference.target }
 }
 
 // Whether a reference has to be met by a record of the batch.

@@ -24,6 +24,22 @@ spec fn are_roots<K: Key + Copy + Owned>(
   }
 }
 
+// Whether each cause ranks first, and no record still stands that has a fault of its own.
+spec fn are_ranked<K: Key + Copy + Owned>(
+  records: [Record<K>],
+  existing: Set<K>,
+  duplicates: Duplicates,
+  causes: [Cause<K>?],
+) -> Bool {
+  causes.size == records.size and every index, found in causes {
+    match found {
+      some(cause) => ranks_first(records, existing, duplicates, index, cause)
+      none => is_faultless(records, existing, records[index])
+        and (duplicates is :keep_first or not has_rival_before(records, index, records.size))
+    }
+  }
+}
+
 spec fn only_adds_duplicates<K: Key + Copy + Owned>(
   records: [Record<K>],
   before: [Cause<K>?],
@@ -34,6 +50,7 @@ spec fn only_adds_duplicates<K: Key + Copy + Owned>(
       cause is :duplicate(key, other)
         and records[index].key == key
         and are_rivals(records, index, other)
+        and not has_rival_before(records, index, other)
     }
   }
 }
