@@ -89,6 +89,18 @@ pub fn check<K: Key + Copy + Owned>(
   // Each cause is true, and no record is held back for a key that the import has.
   claim result.is_justified(records, existing, duplicates)
 
+  // Whatever consistent import someone else may choose, this one has each of its records, or an
+  // earlier one with the same key. So no sound loop is held back.
+  claim every chosen: List<Bool> {
+    every index in 0..records.size {
+      if is_consistent(records, existing, duplicates, chosen) and chosen[index] {
+        gets_in(records, result, index)
+      }
+    }
+  } by {
+    chosen_gets_in(records, existing, duplicates, chosen, result, index)
+  }
+
   // Of several causes that apply, a record is given the one that ranks first.
   claim every index, verdict in result.verdicts {
     if verdict is :held(cause) {

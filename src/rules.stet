@@ -50,6 +50,42 @@ pub spec fn are_rivals<K: Key + Copy + Owned>(records: [Record<K>], a: Int, b: I
     and records[a].key == records[b].key
 }
 
+// Whether the `chosen` records could be imported, once their optional links were cleared.
+pub spec fn is_consistent<K: Key + Copy + Owned>(
+  records: [Record<K>],
+  existing: Set<K>,
+  duplicates: Duplicates,
+  chosen: [Bool],
+) -> Bool {
+  chosen.size == records.size and every index, record in records {
+    if chosen[index] {
+      is_admissible(record, existing)
+        and (every other in 0..records.size {
+          if are_rivals(records, index, other) { duplicates is :keep_first and not chosen[other] }
+        })
+        and every reference in record.references {
+          if reference.is_required {
+            existing.has(reference.target) or any other in 0..records.size {
+              chosen[other] and records[other].key == reference.target
+            }
+          }
+        }
+    }
+  }
+}
+
+// Whether a record is accepted, or an earlier one with its key is.
+pub spec fn gets_in<K: Key + Copy + Owned>(
+  records: [Record<K>],
+  report: Report<K>,
+  index: Int,
+) -> Bool {
+  0 <= index < report.verdicts.size
+    and (report.verdicts[index] is :accepted(_) or any other in 0..index {
+      are_rivals(records, index, other) and report.verdicts[other] is :accepted(_)
+    })
+}
+
 // Whether every record that's held back has a true cause.
 pub spec fn Report.is_justified(
   self,

@@ -293,3 +293,30 @@ spec fn clears_just_broken_links<K: Key + Copy + Owned>(
         or any link in cleared { link.reference == reference }
     }
 }
+
+// By induction on the order in which rejection spread. If a chosen record depended on a key, a
+// chosen record with that key would have been held back before it.
+proof fn chosen_gets_in<K: Key + Copy + Owned>(
+  records: [Record<K>],
+  existing: Set<K>,
+  duplicates: Duplicates,
+  chosen: [Bool],
+  report: Report<K>,
+  index: Int,
+) {
+  require is_consistent(records, existing, duplicates, chosen)
+  require report.is_justified(records, existing, duplicates)
+  require 0 <= index < records.size, chosen[index]
+  claim gets_in(records, report, index)
+  decreases report.turn_of(index)
+
+  if report.verdicts[index] is :held(:depends(link, _)) {
+    prove every other in 0..records.size {
+      if records[other].key == link.target { not chosen[other] }
+    } by {
+      if chosen[other] {
+        chosen_gets_in(records, existing, duplicates, chosen, report, other)
+      }
+    }
+  }
+}
