@@ -233,3 +233,27 @@ pub spec fn are_held_rows<Row: Owned, K: Key + Copy + Owned>(
     })
     and every at in 1..held.size { held[at - 1].index < held[at].index }
 }
+
+// Whether there's one row for each accepted verdict, in the same order, and each that has no link
+// to clear is as it was supplied.
+pub spec fn are_accepted_rows<Row: Owned, K: Key + Copy + Owned>(
+  rows: [Row],
+  verdicts: [Verdict<K>],
+  accepted: [Row],
+) -> Bool {
+  verdicts.size <= rows.size
+    and accepted.size == accepted_before(verdicts, verdicts.size)
+    and every index, verdict in verdicts {
+      if verdict is :accepted(cleared) {
+        place = accepted_before(verdicts, index)
+        place < accepted.size and if cleared.is_empty() { identical(accepted[place], rows[index]) }
+      }
+    }
+}
+
+// How many of the records before `index` are accepted, which is that record's place among them.
+pub spec fn accepted_before<K: Key + Copy + Owned>(verdicts: [Verdict<K>], index: Int) -> Int {
+  require 0 <= index <= verdicts.size
+
+  verdicts[..index].count(verdict => verdict is :accepted(_))
+}

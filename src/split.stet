@@ -53,6 +53,17 @@ pub fn split<Row: Owned, K: Key + Copy + Owned>(
       and are_held_rows(old rows, result.report.verdicts, result.held)
   }
 
+  // The report is the one that `check` gives, so all that's claimed of `check` holds of it.
+  claim if succeeds {
+    identical(result.report, check((old rows).map(describe), existing, duplicates))
+  }
+
+  // `accepted` has just the rows whose verdict is accepted, in the batch's order, and one with no
+  // link to clear is as it was supplied.
+  claim if succeeds {
+    are_accepted_rows(old rows, result.report.verdicts, result.accepted)
+  }
+
   records = rows.map(describe)
   report = check(records, existing, duplicates)
   imported = accepted_keys(records, report.verdicts)
@@ -63,6 +74,7 @@ pub fn split<Row: Owned, K: Key + Copy + Owned>(
     invariant held.size == report.verdicts[..index].count(verdict => verdict is :held(_))
     invariant are_held_rows(old rows, report.verdicts, held)
     invariant every each in held { each.index < index }
+    invariant are_accepted_rows(old rows, report.verdicts[..index], accepted)
 
     match report.verdicts[index] {
       :held(_) => held.push(Held { index, row })

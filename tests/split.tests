@@ -127,10 +127,10 @@ test "a refusal says which row and why" {
 
 type Name = ann | bo | cy | di | eve
 
-test "each row comes back once, and the accepted ones pass again untouched" (
-  drawn: List<(Name, Name?, List<Name>, Bool)>,
-) {
-  // The size of a row's age is its index, which tells the rows apart.
+type Drawn = List<(Name, Name?, List<Name>, Bool)>
+
+// The size of a row's age is its index, which tells the rows apart.
+fn rows_of(drawn: Drawn) -> List<Person> {
   var rows = List<Person>()
   for index, (name, boss, friends, is_valid) in drawn {
     rows.push(Person {
@@ -141,10 +141,37 @@ test "each row comes back once, and the accepted ones pass again untouched" (
     })
   }
 
+  rows
+}
+
+test "each row comes back once, and the accepted ones pass again untouched" (drawn: Drawn) {
+  rows = rows_of(drawn)
   parts = quarantine.split(rows, existing(), describe, unfriend)
   indexes = parts.accepted.map(row => row.age) + parts.held.map(held => held.row.age.abs())
   expect indexes.sorted() == List.filled_by(rows.size, index => index)
 
   again = quarantine.split(parts.accepted, existing(), describe, unfriend)
   expect again.accepted == parts.accepted
+}
+
+test "an accepted row changes only by a call of clear for each broken link" (drawn: Drawn) {
+  rows = rows_of(drawn)
+  var calls = List<(Int, Text)>()
+  parts = quarantine.split(rows, existing(), describe, (edit person, link) => {
+    calls.push((person.age, link.target))
+    unfriend(edit person, link)
+  })
+
+  known = existing().union(Set.of(parts.accepted.map(person => person.name)))
+  var expected_rows = List<Person>(), expected_calls = List<(Int, Text)>()
+  for index, row in rows {
+    if parts.report.verdicts[index] is :held(_) { continue }
+    expected_rows.push(Person { ..row, friends: row.friends.filter(friend => known.has(friend)) })
+    for friend in row.friends {
+      if not known.has(friend) { expected_calls.push((index, friend)) }
+    }
+  }
+
+  expect parts.accepted == expected_rows
+  expect calls == expected_calls
 }
