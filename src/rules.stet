@@ -257,3 +257,47 @@ pub spec fn accepted_before<K: Key + Copy + Owned>(verdicts: [Verdict<K>], index
 
   verdicts[..index].count(verdict => verdict is :accepted(_))
 }
+
+// Whether each accepted one among the first `count` records is fit, as `imported` describes it.
+pub spec fn are_fit<K: Key + Copy + Owned>(
+  records: [Record<K>],
+  existing: Set<K>,
+  verdicts: [Verdict<K>],
+  imported: [Record<K>],
+  count: Int,
+) -> Bool {
+  count <= verdicts.size and every index in 0..count {
+    if verdicts[index] is :accepted(_) {
+      place = accepted_before(verdicts, index)
+      place < imported.size and is_fit(records, existing, verdicts, index, imported[place])
+    }
+  }
+}
+
+// Whether the record at `index` may be imported as `after`. It has to keep its key and its sound
+// links, be valid, and have no link that leads nowhere.
+pub spec fn is_fit<K: Key + Copy + Owned>(
+  records: [Record<K>],
+  existing: Set<K>,
+  verdicts: [Verdict<K>],
+  index: Int,
+  after: Record<K>,
+) -> Bool {
+  0 <= index < records.size
+    and after.key == records[index].key
+    and after.problem is none
+    and (every link in after.references { resolves(records, existing, verdicts, link.target) })
+    and every link in records[index].references {
+      if resolves(records, existing, verdicts, link.target) {
+        copies_of(records[index].references, link) <= copies_of(after.references, link)
+      }
+    }
+}
+
+// How many of the references have this link's field and target.
+pub spec fn copies_of<K: Key + Copy + Owned>(
+  references: [Reference<K>],
+  link: Reference<K>,
+) -> Int {
+  references.count(each => each.field == link.field and each.target == link.target)
+}

@@ -64,6 +64,17 @@ pub fn split<Row: Owned, K: Key + Copy + Owned>(
     are_accepted_rows(old rows, result.report.verdicts, result.accepted)
   }
 
+  // Whatever `clear` does, an accepted row keeps its key and its sound links, and none dangles.
+  claim if succeeds {
+    are_fit(
+      (old rows).map(describe),
+      existing,
+      result.report.verdicts,
+      result.accepted.map(describe),
+      (old rows).size,
+    )
+  }
+
   records = rows.map(describe)
   report = check(records, existing, duplicates)
   imported = accepted_keys(records, report.verdicts)
@@ -75,6 +86,7 @@ pub fn split<Row: Owned, K: Key + Copy + Owned>(
     invariant are_held_rows(old rows, report.verdicts, held)
     invariant every each in held { each.index < index }
     invariant are_accepted_rows(old rows, report.verdicts[..index], accepted)
+    invariant are_fit(records, existing, report.verdicts, accepted.map(describe), index)
 
     match report.verdicts[index] {
       :held(_) => held.push(Held { index, row })
@@ -97,6 +109,10 @@ pub fn split<Row: Owned, K: Key + Copy + Owned>(
 
 fn accepted_keys<K: Key + Copy + Owned>(records: [Record<K>], verdicts: [Verdict<K>]) -> Set<K> {
   require verdicts.size == records.size
+  claim every key: K {
+    result.has(key)
+      == any index, record in records { record.key == key and verdicts[index] is :accepted(_) }
+  }
 
   var keys = Set<K>()
   for index, record in records {
@@ -113,6 +129,17 @@ fn clear_fault<K: Key + Copy + Owned>(
   existing: Set<K>,
   imported: Set<K>,
 ) -> ClearFault? {
+  proved require every link in cleared { not is_sound(link.reference, existing, imported) }
+  claim (result is none)
+    == (after.key == before.key
+      and after.problem is none
+      and (every link in after.references { is_sound(link, existing, imported) })
+      and every link in before.references {
+        if is_sound(link, existing, imported) {
+          copies_of(before.references, link) <= copies_of(after.references, link)
+        }
+      })
+
   if after.key != before.key { return :changed_key }
   if after.problem is some(problem) { return :made_invalid(problem) }
   for reference in after.references {
@@ -135,8 +162,21 @@ fn keeps_the_rest<K: Key + Copy + Owned>(
   cleared: [Cleared<K>],
   after: [Reference<K>],
 ) -> Bool {
+  claim every link in before {
+    if result and every each in cleared { each.reference.target != link.target } {
+      copies_of(before, link) <= copies_of(after, link)
+    }
+  }
+
   var kept = 0, gone = 0
-  for link in before {
+  for at, link in before {
+    invariant 0 <= kept <= after.size
+    invariant every other in before {
+      if every each in cleared { each.reference.target != other.target } {
+        copies_of(before[..at], other) <= copies_of(after[..kept], other)
+      }
+    }
+
     if kept < after.size and after[kept] == link {
       kept += 1
     } else if gone < cleared.size and cleared[gone].reference == link {
@@ -157,9 +197,28 @@ fn dropped_link<K: Key + Copy + Owned>(
   existing: Set<K>,
   imported: Set<K>,
 ) -> Reference<K>? {
+  claim (result is none) == every link in before {
+    if is_sound(link, existing, imported) { copies_of(before, link) <= copies_of(after, link) }
+  }
+
   var unmatched = Map<(Text, K), Int>()
-  for link in after { unmatched.increment((link.field, link.target)) }
-  for link in before {
+  for at, link in after {
+    invariant every other in before {
+      (unmatched.get((other.field, other.target)) else 0) == copies_of(after[..at], other)
+    }
+
+    unmatched.increment((link.field, link.target))
+  }
+
+  for at, link in before {
+    invariant every other in before {
+      if is_sound(other, existing, imported) {
+        0
+          <= (unmatched.get((other.field, other.target)) else 0)
+          == copies_of(after, other) - copies_of(before[..at], other)
+      }
+    }
+
     if not is_sound(link, existing, imported) { continue }
     left = unmatched.get((link.field, link.target)) else 0
     if left <= 0 { return link }
