@@ -75,6 +75,14 @@ pub fn split<Row: Owned, K: Key + Copy + Owned>(
     )
   }
 
+  // It can only fail at a row that had a link to clear.
+  claim if fails BadClear { index, .. } {
+    index < (old rows).size
+      and check((old rows).map(describe), existing, duplicates).verdicts[index]
+        is :accepted(cleared)
+      and not cleared.is_empty()
+  }
+
   records = rows.map(describe)
   report = check(records, existing, duplicates)
   imported = accepted_keys(records, report.verdicts)
@@ -96,6 +104,8 @@ pub fn split<Row: Owned, K: Key + Copy + Owned>(
         for link in cleared { clear(edit mended, link.reference) }
         after = describe(mended)
         if clear_fault(records[index], cleared, after, existing, imported) is some(fault) {
+          // No row is refused that's fit to import. A claim can't say so, as it can't call `clear`.
+          prove not is_fit(records, existing, report.verdicts, index, after)
           fail BadClear { index, fault }
         }
 
