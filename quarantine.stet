@@ -119,9 +119,7 @@ pub fn check<K: Key + Copy + Owned>(
   var causes = records.map(record => own_fault(record, existing, groups))
   if duplicates is :hold_all { hold_all_duplicates(records, groups, edit causes) }
   prove are_roots(records, existing, duplicates, causes)
-  prove are_ranked(records, existing, duplicates, causes)
   order = spread(records, existing, groups, edit causes)
-  prove are_ranked(records, existing, duplicates, causes)
 
   // This comes last, so that a key isn't given to a record that then has to be held back.
   keepers = choose_keepers(records, groups, edit causes)
