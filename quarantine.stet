@@ -101,7 +101,8 @@ pub fn check<K: Key + Copy + Owned>(
     chosen_gets_in(records, existing, duplicates, chosen, result, index)
   }
 
-  // Of several causes that apply, a record is given the one that ranks first.
+  // Of several causes that apply, a record is given the one that ranks first. An earlier record's
+  // keeping its key ranks last, so that's only given if all that the record requires is there.
   claim every index, verdict in result.verdicts {
     if verdict is :held(cause) {
       ranks_first(records, existing, duplicates, index, cause)
