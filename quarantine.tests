@@ -139,6 +139,18 @@ test "each kind of cause is put into words" {
   ]
 }
 
+// Each entry requires the one before it, and the first is invalid.
+fn ledger(size: Size) -> Report<Int> {
+  check(List.filled_by(size, n => if n == 0 { invalid(0) } else { record(n, [n - 1]) }), Set())
+}
+
+test "the last entry of a long ledger is explained in a few lines, down to the root" {
+  sentence = ledger(2_000).explain(1_999, at => "row {at}")
+  expect sentence.size <= 1_000
+  expect sentence.starts_with("row 1999 requires row 1998 as its parent, which ")
+  expect sentence.contains("requires row 0") and sentence.ends_with(", which is invalid: bad")
+}
+
 test "with hold_all, a shared key holds back its records and those that require it" {
   records = [record(1), record(1), record(1), record(2, [1]), record(3)]
   expect check(records, Set(), :hold_all).verdicts == [
