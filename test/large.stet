@@ -10,7 +10,8 @@ fn linked(number: Int, target: Int) -> Record<Text> {
   Record { key: key(number), references: [required("next", key(target))] }
 }
 
-// Splits a batch, and checks how many are accepted and how long the first record's chain is.
+// Splits a batch, and checks how many are accepted and how long the first record's chain is. Then
+// it explains every row that's held back, as the README's example does.
 fn run(
   shape: Str,
   take records: List<Record<Text>>,
@@ -31,6 +32,13 @@ fn run(
   Console.print("{shape}: {Clock.monotonic() - start}")
   if parts.accepted.size != accepted or parts.held.size != size - accepted or steps != chain {
     panic("{shape}: {parts.accepted.size} accepted, {parts.held.size} held, a chain of {steps}")
+  }
+
+  for held in parts.held {
+    length = parts.report.explain(held.index, key).size
+    if length > 1_000 {
+      panic("{shape}: row {held.index} takes {length} bytes to explain")
+    }
   }
 }
 

@@ -249,3 +249,40 @@ test "where no key is shared, no chain goes a longer way round than it has to" (
     }
   }
 }
+
+// Each record requires one or two of the next few keys, so rejection has far to go from the last
+// ones, whose keys dangle. Some keys are shared, and a few records are invalid.
+fn deep_records(edit rng: random.Rng, size: Int) -> List<Record<Int>> {
+  var records = List<Record<Int>>()
+  for key in 0..size {
+    for _ in 0..if rng.below(40) == 0 { 2 } else { 1 } {
+      var record = Record<Int> { key, problem: if rng.below(100) == 0 { "bad" } else { none } }
+      for position in 0..=rng.below(2) {
+        record.references.push(quarantine.required("f{position}", key + 1 + rng.below(2)))
+      }
+
+      records.push(record)
+    }
+  }
+
+  rng.shuffle(edit records)
+  records
+}
+
+fn row(index: Size) -> Text { "row {index}" }
+
+test "however long its chain is, a record's explanation is short and ends at the root" (
+  seed: u32,
+  duplicates: Duplicates,
+) {
+  var rng = random.new(seed)
+  records = deep_records(edit rng, 80)
+  report = quarantine.check(records, Set(), duplicates)
+  for index in 0..records.size {
+    root = report.chain(index).last() else continue
+    sentence = report.explain(index, row)
+    expect sentence.size <= 600
+    expect sentence.contains(row(root.index))
+    expect sentence.ends_with(report.explain(root.index, row).trim_prefix(row(root.index)))
+  }
+}
