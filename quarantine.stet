@@ -120,7 +120,8 @@ pub fn check<K: Key + Copy + Owned>(
   var causes = records.map(record => own_fault(record, existing, groups))
   if duplicates is :hold_all { hold_all_duplicates(records, groups, edit causes) }
   prove are_roots(records, existing, duplicates, causes)
-  order = spread(records, existing, groups, edit causes)
+  var roots = List.filled_by(records.size, index => Size(index))
+  order = spread(records, existing, groups, edit causes, edit roots)
 
   // This comes last, so that a key isn't given to a record that then has to be held back.
   keepers = choose_keepers(records, groups, edit causes)
@@ -152,7 +153,7 @@ pub fn check<K: Key + Copy + Owned>(
       == broken_links(records, existing, verdicts, record)
   }
 
-  Report { verdicts, order }
+  Report { verdicts, roots, order }
 }
 
 // Finds what's wrong with a record whatever becomes of the others.

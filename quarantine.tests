@@ -151,6 +151,28 @@ test "the last entry of a long ledger is explained in a few lines, down to the r
   expect sentence.contains("requires row 0") and sentence.ends_with(", which is invalid: bad")
 }
 
+test "an explanation skips to the root once it has told max_links links" {
+  first = "row 3 requires row 2 as its parent, which"
+  second = "{first} requires row 1 as its parent, which"
+  (max_links, start) = each(
+    (0, "row 3 ultimately requires row 0,"),
+    (1, "{first} ultimately requires row 0,"),
+    (2, "{second} ultimately requires row 0,"),
+    (3, "{second} requires row 0 as its parent,"),
+    (1 << 56, "{second} requires row 0 as its parent,"),
+  )
+
+  report = ledger(4)
+  expect report.explain(3, at => "row {at}", max_links) == "{start} which is invalid: bad"
+  expect report.explain(0, at => "row {at}", max_links) == "row 0 is invalid: bad"
+}
+
+test "by default, a chain of up to ten links is told in full" {
+  report = ledger(12)
+  expect not report.explain(10, at => "row {at}").contains("ultimately")
+  expect report.explain(11, at => "row {at}").contains("ultimately")
+}
+
 test "with hold_all, a shared key holds back its records and those that require it" {
   records = [record(1), record(1), record(1), record(2, [1]), record(3)]
   expect check(records, Set(), :hold_all).verdicts == [

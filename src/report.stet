@@ -3,6 +3,8 @@ part of quarantine
 // What became of a batch. It has a verdict for each record, at the same index.
 pub type Report<K: Key + Copy + Owned> {
   pub readonly verdicts: List<Verdict<K>>,
+  // The record at which each one's chain of causes ends. An accepted record is its own root.
+  roots: List<Size>,
   order: ProofOnly<FallOrder>,
 }
   // A chain of causes never leads to an accepted record, or round in a circle.
@@ -10,6 +12,17 @@ pub type Report<K: Key + Copy + Owned> {
     if verdict is :held(:depends(_, other)) {
       other < @verdicts.size and @verdicts[other] is :held(_) and @order.is_before(other, index)
     }
+  }
+
+  // The records along a chain have the same root, which is the last of them.
+  claim @roots.size == @verdicts.size and every index, root in @roots {
+    root < @verdicts.size
+      and @verdicts[root] is not :held(:depends(_, _))
+      and if @verdicts[index] is :held(:depends(_, other)) {
+        root == @roots[other]
+      } else {
+        root == index
+      }
   }
 
 // An accepted record may only be imported without its `cleared` links.
@@ -61,25 +74,34 @@ pub fn Report.chain(self, index: Size) -> List<Step<K>> {
 }
 
 // Tells a record's chain of causes as one sentence, or says that it's accepted. `name` is given a
-// record's index, and returns what the reader knows that record by, such as "line 12".
+// record's index, and returns what the reader knows that record by, such as "line 12". After
+// `max_links` links the sentence skips to the root, since telling each chain of a batch in full can
+// take quadratic time.
 pub fn Report.explain<K: Key + Copy + Owned + Shown>(
   self,
   index: Size,
   name: fn(Size) -> Text,
+  max_links: Size = 10,
 ) -> Text {
   require index < @verdicts.size
 
-  var sentence = name(index)
-  if @verdicts[index] is :accepted(_) { return "{sentence} is accepted" }
-  for step in @chain(index) {
-    sentence.add(match step.cause {
-      :invalid(problem) => " is invalid: {problem}"
-      :exists(key) => " has the key {key}, which already exists"
-      :duplicate(key, other) => " has the key {key}, as {name(other)} does"
-      :dangling(link) => " requires {link.target} as its {link.field}, which doesn't exist"
-      :depends(link, other) => " requires {name(other)} as its {link.field}, which"
-    })
+  var sentence = name(index), at = index
+  for _ in 0..max_links {
+    :held(:depends(link, other)) = @verdicts[at] else break
+    sentence.add(" requires {name(other)} as its {link.field}, which")
+    at = other
   }
+
+  root = @roots[index]
+  if at != root { sentence.add(" ultimately requires {name(root)}, which") }
+  sentence.add(match @verdicts[root] {
+    :accepted(_) => " is accepted"
+    :held(:invalid(problem)) => " is invalid: {problem}"
+    :held(:exists(key)) => " has the key {key}, which already exists"
+    :held(:duplicate(key, other)) => " has the key {key}, as {name(other)} does"
+    :held(:dangling(link)) => " requires {link.target} as its {link.field}, which doesn't exist"
+    :held(:depends(_, _)) => panic("a root doesn't depend on another record")
+  })
 
   sentence
 }

@@ -6,18 +6,21 @@ type Need { index: Size, position: Size }
 
 // Holds back each record that requires a key whose records are all held back, until there are no
 // more. Every record stands until it's shown that it can't, which is what lets a sound loop in.
-// The order that it returns is only for proofs.
+// Each record that falls takes the root of the one that its cause names. The order that it returns
+// is only for proofs.
 fn spread<K: Key + Copy + Owned>(
   records: [Record<K>],
   existing: Set<K>,
   groups: Groups<K>,
   edit causes: [Cause<K>?],
+  edit roots: [Size],
 ) -> ProofOnly<FallOrder> {
-  proved require groups.fit(records), causes.size == records.size
+  proved require groups.fit(records), causes.size == records.size, are_chain_ends(causes, roots)
   claim terminates
   claim only_adds(old causes, causes)
   claim only_adds_dependents(records, existing, groups.of_record, old causes, causes, result)
   claim has_settled(records, existing, groups, causes)
+  claim are_chain_ends(causes, roots)
 
   needs = needs_by_group(records, existing, groups)
   var standing = count_standing(groups.of_record, causes)
@@ -37,6 +40,7 @@ fn spread<K: Key + Copy + Owned>(
     invariant are_counts(groups.of_record, causes, standing, records.size)
     invariant are_lost(lost.items(), groups.of_record, standing)
     invariant misses_no_loss(lost.items(), none, groups.of_record, standing, needs, causes)
+    invariant are_chain_ends(causes, roots)
     decreases lost.size + causes.count(cause => cause is none)
 
     spec work = lost.size + causes.count(cause => cause is none)
@@ -48,10 +52,12 @@ fn spread<K: Key + Copy + Owned>(
       invariant misses_no_loss(lost.items(), group, groups.of_record, standing, needs, causes)
       invariant all_held(needs[group][..done], causes)
       invariant lost.size + causes.count(cause => cause is none) <= work
+      invariant are_chain_ends(causes, roots)
 
       if causes[need.index] is not none { continue }
       spec before = causes
       causes[need.index] = :depends(records[need.index].references[need.position], group)
+      roots[need.index] = roots[group]
       proof one_falls(groups.of_record, before, causes, need.index, records.size)
       spec order = FallOrder { turns: order.turns.with_item_at(need.index, turn) }
       spec turn += 1

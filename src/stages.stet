@@ -81,6 +81,22 @@ spec fn only_adds_dependents<K: Key + Copy + Owned>(
     }
 }
 
+// Whether each root is the record at which that one's chain of causes ends.
+spec fn are_chain_ends<K: Key + Copy + Owned>(causes: [Cause<K>?], roots: [Size]) -> Bool {
+  roots.size == causes.size and every index, root in roots {
+    if causes[index] is some(:depends(_, other)) {
+      other < causes.size
+        and causes[other] is not none
+        and root == roots[other]
+        and root < causes.size
+        and causes[root] is some(cause)
+        and cause is not :depends(_, _)
+    } else {
+      root == index
+    }
+  }
+}
+
 // Whether each need is a real one, and is listed under the group that it needs.
 spec fn are_needs<K: Key + Copy + Owned>(
   records: [Record<K>],
