@@ -9,7 +9,7 @@
   and references go to the existing record. A caller who means an update leaves its key out.
 - **Can a record have a second unique key, such as an e-mail address?** No, it has at most one key,
   which may be made of several parts. With two, finding the fewest records to hold back is NP-hard.
-  A caller who finds such a clash marks the record as invalid.
+  A caller finds such a clash beforehand, and marks the record as invalid.
 - **May `clear` move a sound link to another field?** No, `split` fails, since it can't tell that
   from losing the link. That also refuses fields such as "friends[2]" when clearing renumbers them.
   A caller who needs either can use `check`, and do the clearing.

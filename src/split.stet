@@ -38,11 +38,12 @@ BadClear is Shown {
 // Checks a batch of the caller's own rows, and parts them into those to import and those to hold
 // back. `describe` gives a row's key and references, and `clear` takes an optional link out of a
 // row. A row that was given to `clear` is described again, so that a slip there can't let a
-// dangling link into the import, or lose a sound one.
+// dangling link into the import, or lose a sound one. That's why `describe` is `readonly`: one that
+// remembered rows would take such a row for its own twin.
 pub fn split<Row: Owned, K: Key + Copy + Owned>(
   take rows: List<Row>,
   existing: Set<K>,
-  describe: fn(Row) -> Record<K>,
+  describe: readonly fn(Row) -> Record<K>,
   clear: fn(edit Row, Reference<K>),
   duplicates: Duplicates = :keep_first,
 ) -> Split<Row, K> fails BadClear {
