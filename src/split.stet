@@ -84,6 +84,9 @@ pub fn split<Row: Owned, K: Key + Copy + Owned>(
       and not cleared.is_empty()
   }
 
+  // And it only fails because the check of a cleared row found a fault.
+  claim if fails { last clear_fault returned some(_) }
+
   records = rows.map(describe)
   report = check(records, existing, duplicates)
   imported = accepted_keys(records, report.verdicts)
