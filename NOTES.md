@@ -6,13 +6,24 @@
   they are really two different things, that is a guess, so a caller can ask for all of them to be
   held back.
 - **Is a record whose key already exists an update or a duplicate?** It is held back as a duplicate,
-  and references go to the existing record. A caller who means an update leaves its key out.
+  and references go to the existing record. A caller who means an update leaves its key out. So if
+  the batch's customer 7 is really someone else, their orders are accepted for the existing customer
+  7, even under `:hold_all`. The alternative is to hold back what refers to such a key.
 - **Can a record have a second unique key, such as an e-mail address?** No, it has at most one key,
   which may be made of several parts. With two, finding the fewest records to hold back is NP-hard.
   A caller finds such a clash beforehand, and marks the record as invalid.
 - **May `clear` move a sound link to another field?** No, `split` fails, since it can't tell that
   from losing the link. That also refuses fields such as "friends[2]" when clearing renumbers them.
   A caller who needs either can use `check`, and do the clearing.
+- **Should one row that can't be cleared fail the whole batch?** It does, as a slip in `clear`. But
+  a correct `clear` gets there too, if a row needs one of two links and both are broken, or if two
+  links can only be cleared together. The alternative is to hold that row back, which needs a new
+  cause and another round of spreading.
+- **Should `clear` be given all of a row's broken links at once?** It's given one at a time, which
+  is simpler to write, but quadratic for a row with a very long list. Changing that breaks every
+  caller.
+- **Should `explain` quote text keys?** It prints them as they are, so a blank key reads "requires
+  as its boss", and a key with a line break can pass for another line of the report.
 
 ## Rules that must always hold
 1. No reference in my import dangles: each one that an accepted record keeps leads to an accepted
