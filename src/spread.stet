@@ -40,7 +40,6 @@ fn spread<K: Key + Copy + Owned>(
     invariant are_counts(groups.of_record, causes, standing, records.size)
     invariant are_lost(lost.items(), groups.of_record, standing)
     invariant misses_no_loss(lost.items(), none, groups.of_record, standing, needs, causes)
-    invariant are_chain_ends(causes, roots)
     decreases lost.size + causes.count(cause => cause is none)
 
     spec work = lost.size + causes.count(cause => cause is none)
