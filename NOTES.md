@@ -22,8 +22,8 @@
 - **Should `clear` be given all of a row's broken links at once?** It's given one at a time, which
   is simpler to write, but quadratic for a row with a very long list. Changing that breaks every
   caller.
-- **Should `explain` quote text keys?** It prints them as they are, so a blank key reads "requires
-  as its boss", and a key with a line break can pass for another line of the report.
+- **Should `explain` quote text keys?** It prints them as they are, so a blank key leaves only a
+  gap, and a key with a line break can pass for another line of the report.
 
 ## Rules that must always hold
 1. No reference in my import dangles: each one that an accepted record keeps leads to an accepted
