@@ -1,0 +1,108 @@
+// Under `:hold_all`, a key is disputed if it exists and a record of the batch also has it.
+import quarantine { BadClear, Cleared, Duplicates, Record, Reference, optional, required }
+
+fn line(index: Size) -> Text { "line {index + 1}" }
+
+fn keyed(key: Text, references: [Reference<Text>] = []) -> Record<Text> {
+  Record { key, references }
+}
+
+fn as_is(record: Record<Text>) -> Record<Text> { record }
+
+fn unlink(edit record: Record<Text>, link: Reference<Text>) {
+  record.references.retain(reference => reference != link)
+}
+
+fn to_c7() -> Reference<Text> { required("customer", "c7") }
+
+fn just_c7() -> Set<Text> { Set.of(["c7"]) }
+
+test "rejection spreads from a disputed key" {
+  to_order: Reference<Text> = required("order", "o1")
+  records = [keyed("c7"), keyed("o1", [to_c7()]), Record { key: none, references: [to_order] }]
+  report = quarantine.check(records, just_c7(), :hold_all)
+  expect report.verdicts
+    == [:held(:exists("c7")), :held(:depends(to_c7(), 0)), :held(:depends(to_order, 1))]
+
+  expect quarantine.check(records, just_c7(), :keep_first).verdicts
+    == [:held(:exists("c7")), :accepted([]), :accepted([])]
+}
+
+test "an invalid record disputes its key too, and is named if it's the first" {
+  records = [
+    keyed("o1", [to_c7()]),
+    Record { key: "c7", problem: "the name is blank" },
+    keyed("c7"),
+  ]
+
+  expect quarantine.check(records, just_c7(), :hold_all).verdicts
+    == [:held(:depends(to_c7(), 1)), :held(:invalid("the name is blank")), :held(:exists("c7"))]
+}
+
+test "an update that's described without a key disputes nothing" {
+  records = [Record<Text> { key: none }, keyed("o1", [to_c7()])]
+  expect quarantine.check(records, just_c7(), :hold_all).verdicts == [:accepted([]), :accepted([])]
+}
+
+test "a dangling reference and a shared key both rank above a disputed key" {
+  to_nothing: Reference<Text> = required("product", "p1")
+  records = [keyed("c7"), keyed("o1", [to_c7(), to_nothing]), keyed("o1", [to_c7()])]
+  expect quarantine.check(records, just_c7(), :hold_all).verdicts[1..]
+    == [:held(:dangling(to_nothing)), :held(:duplicate("o1", 1))]
+}
+
+fn referrer() -> Reference<Text> { optional("referrer", "c7") }
+
+fn partner() -> Reference<Text> { optional("partner", "c8") }
+
+fn customers() -> List<Record<Text>> { [keyed("c7"), keyed("c9", [referrer(), partner()])] }
+
+fn c7_and_c8() -> Set<Text> { Set.of(["c7", "c8"]) }
+
+test "an optional link to a disputed key is cleared and reported" {
+  parts = quarantine.split(customers(), c7_and_c8(), as_is, unlink, :hold_all)
+  expect parts.accepted == [keyed("c9", [partner()])]
+  expect parts.report.verdicts[1] == :accepted([Cleared { reference: referrer(), held: 0 }])
+
+  kept = quarantine.split(customers(), c7_and_c8(), as_is, unlink, :keep_first)
+  expect kept.accepted == [customers()[1]] and kept.report.verdicts[1] == :accepted([])
+}
+
+test "a clear that leaves a link to a disputed key, or puts it back, is refused" {
+  puts_it_back = each(false, true)
+  expect quarantine.split(customers(), c7_and_c8(), as_is, (edit record, link) => {
+    if puts_it_back {
+      unlink(edit record, link)
+      record.references.push(referrer())
+    }
+  }, :hold_all) fails BadClear { index: 1, fault: :left_dangling("referrer") }
+}
+
+fn redirect_to_c7(duplicates: Duplicates) -> List<Record<Text>> {
+  rows = [keyed("c7"), keyed("c9", [optional("referrer", "nobody")])]
+  parts = quarantine.split(rows, just_c7(), as_is, (edit record, _) => {
+    record.references = [referrer()]
+  }, duplicates)
+
+  parts.accepted
+}
+
+test "a clear may not point a broken link at a disputed key" {
+  expect redirect_to_c7(:hold_all) fails BadClear { index: 1, fault: :left_dangling("referrer") }
+  expect redirect_to_c7(:keep_first) == [keyed("c9", [referrer()])]
+}
+
+test "a merged shop's orders only go to existing customers with keep_first" {
+  (duplicates, accepted, held) = each((Duplicates.hold_all, 600, 600), (:keep_first, 1_100, 100))
+  var rows = List<Record<Text>>()
+  for id in 901..=1_100 {
+    rows.push(keyed("c{id}"))
+    for order in 0..5 {
+      rows.push(keyed("o{id}-{order}", [required("customer", "c{id}")]))
+    }
+  }
+
+  existing = Set.of(List.filled_by(1_000, index => "c{index + 1}"))
+  parts = quarantine.split(rows, existing, as_is, unlink, duplicates)
+  expect parts.accepted.size == accepted and parts.held.size == held
+}
