@@ -67,6 +67,17 @@ pub fn check<K: Key + Copy + Owned>(
     }
   }
 
+  // With `:hold_all`, no reference gets in that could mean either a new record or an existing one.
+  claim every index, record in records {
+    if duplicates is :hold_all and result.verdicts[index] is :accepted(cleared) {
+      every reference in record.references {
+        if is_new_and_existing(records, existing, reference.target) {
+          any link in cleared { link.reference == reference }
+        }
+      }
+    }
+  }
+
   // A link is cleared only if it's optional and leads nowhere.
   claim every index, record in records {
     if result.verdicts[index] is :accepted(cleared) {

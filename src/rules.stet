@@ -15,6 +15,15 @@ pub spec fn resolves<K: Key + Copy + Owned>(
   }
 }
 
+// Whether both a record of the batch and an existing one have the key.
+pub spec fn is_new_and_existing<K: Key + Copy + Owned>(
+  records: [Record<K>],
+  existing: Set<K>,
+  key: K,
+) -> Bool {
+  existing.has(key) and any record in records { record.key == key }
+}
+
 // A record's optional links that lead to no accepted or existing record.
 pub spec fn broken_links<K: Key + Copy + Owned>(
   records: [Record<K>],

@@ -76,6 +76,15 @@ pub fn split<Row: Owned, K: Key + Copy + Owned>(
     )
   }
 
+  // With `:hold_all`, no accepted row could mean either a new record or an existing one by a link.
+  claim if succeeds and duplicates is :hold_all {
+    every record in result.accepted.map(describe) {
+      every link in record.references {
+        not is_new_and_existing((old rows).map(describe), existing, link.target)
+      }
+    }
+  }
+
   // It can only fail at a row that had a link to clear.
   claim if fails BadClear { index, .. } {
     index < (old rows).size

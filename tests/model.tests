@@ -9,7 +9,12 @@ fn Batch.with_key(self, key: Int) -> List<Int> {
   List.filled_by(@records.size, index => index).filter(index => @records[index].key == key)
 }
 
+fn Batch.is_disputed(self, key: Int) -> Bool {
+  @duplicates is :hold_all and @existing.has(key) and not @with_key(key).is_empty()
+}
+
 fn Batch.resolves(self, chosen: [Int], key: Int) -> Bool {
+  if @is_disputed(key) { return false }
   @existing.has(key) or chosen.any(index => @records[index].key == key)
 }
 
@@ -80,10 +85,10 @@ fn Batch.own_fault(self, index: Int) -> Cause<Int>? {
   :duplicate(key, try @with_key(key).first_where(other => other != index))
 }
 
-// Adds the new keys whose records are all held back, in the order of their first records.
+// Adds the new or disputed keys whose records are all held back, in their first records' order.
 fn Batch.note_lost_keys(self, causes: [Cause<Int>?], edit lost: List<Int>) {
   for record in @records {
-    if record.key is some(key) and not @existing.has(key) {
+    if record.key is some(key) and (not @existing.has(key) or @is_disputed(key)) {
       if @with_key(key).all(index => causes[index] is not none) { lost.push_unique(key) }
     }
   }
