@@ -6,9 +6,7 @@
   they are really two different things, that is a guess, so a caller can ask for all of them to be
   held back.
 - **Is a record whose key already exists an update or a duplicate?** It is held back as a duplicate,
-  and references go to the existing record. A caller who means an update leaves its key out. So if
-  the batch's customer 7 is really someone else, their orders are accepted for the existing customer
-  7, even under `:hold_all`. The alternative is to hold back what refers to such a key.
+  and a caller who means an update leaves its key out.
 - **Can a record have a second unique key, such as an e-mail address?** No, it has at most one key,
   which may be made of several parts. With two, finding the fewest records to hold back is NP-hard.
   A caller finds such a clash beforehand, and marks the record as invalid.
@@ -30,10 +28,13 @@
    or an existing record.
 2. Nothing that I marked as invalid gets in, and no key ends up on two records.
 3. Every record that I supply comes back exactly once, as accepted or as held back.
-4. No more is held back than has to be. In particular, a sound loop gets in whole.
+4. No more is held back than has to be. In particular, a sound loop gets in whole. Under
+   `:hold_all`, an import that breaks rule 7 doesn't count as consistent.
 5. A link is cleared only if I made it optional and it leads nowhere, and I am told which. That
    holds of the rows that `split` returns too, even if my own `clear` slips.
 6. Every record that is held back has a true chain of causes, which ends at something I can mend.
+7. Under `:hold_all`, no accepted record keeps a reference to a key that both an existing record and
+   a record of the batch have. Such a key is *disputed*, and a reference to it leads nowhere.
 
 ## Other rules
 - A record has one cause, even if it has several faults. It's the first that applies of: invalid,
@@ -43,7 +44,8 @@
   reached first. If that key has several records, the chain goes through the first of them.
 - Rejection starts from the keys whose records all have faults of their own, in the order of their
   first records. It takes one lost key at a time, and holds back the records that require it in the
-  batch's order. A key joins the end of that queue when its last record is held back.
+  batch's order. A key joins the end of that queue when its last record is held back. A disputed key
+  is among those that it starts from.
 - If a record requires the same lost key twice, its cause names the first of those references.
 - Under `:hold_all`, a duplicate's cause names the first other record with its key.
 - A record may refer to itself.

@@ -30,11 +30,13 @@ pub fn optional<K: Key + Copy + Owned>(take field: Text, take target: K) -> Refe
   Reference { field, target, is_required: false }
 }
 
-// What to do when several records of the batch have the same key.
+// What to do when a record of the batch has the same key as another, or as an existing one.
 pub type Duplicates =
-  // Accept the first that has nothing else wrong with it, and let references lead to that one.
+  // Accept the first that has nothing else wrong with it, and let references lead to that one. If
+  // the key exists, they lead to the existing record.
   | keep_first
-  // Hold them all back, even if only one is sound, since a reference could mean any of them.
+  // Hold them all back, even if only one is sound, since a reference could mean any of them. If
+  // the key exists, it's disputed, and a reference to it leads nowhere.
   | hold_all
 
 // Decides which records can be imported beside those that have the `existing` keys.
@@ -61,7 +63,7 @@ pub fn check<K: Key + Copy + Owned>(
   claim every index, record in records {
     if result.verdicts[index] is :accepted(cleared) {
       every reference in record.references {
-        resolves(records, existing, result.verdicts, reference.target)
+        resolves(records, existing, duplicates, result.verdicts, reference.target)
           or any link in cleared { link.reference == reference }
       }
     }
@@ -84,7 +86,7 @@ pub fn check<K: Key + Copy + Owned>(
       every link in cleared {
         record.references.has(link.reference)
           and not link.reference.is_required
-          and not resolves(records, existing, result.verdicts, link.reference.target)
+          and not resolves(records, existing, duplicates, result.verdicts, link.reference.target)
       }
     }
   }
@@ -92,7 +94,7 @@ pub fn check<K: Key + Copy + Owned>(
   // The links to clear are the record's broken ones, in its order and as often as it has them.
   claim every index, record in records {
     if result.verdicts[index] is :accepted(cleared) {
-      references_of(cleared) == broken_links(records, existing, result.verdicts, record)
+      references_of(cleared) == broken_links(records, existing, duplicates, result.verdicts, record)
         and every link in cleared { link.held == first_with_key(records, link.reference.target) }
     }
   }
@@ -120,7 +122,7 @@ pub fn check<K: Key + Copy + Owned>(
         and if duplicates is :keep_first and cause is :duplicate(_, _) {
           every reference in records[index].references {
             if reference.is_required {
-              resolves(records, existing, result.verdicts, reference.target)
+              resolves(records, existing, duplicates, result.verdicts, reference.target)
             }
           }
         }
@@ -132,7 +134,7 @@ pub fn check<K: Key + Copy + Owned>(
   if duplicates is :hold_all { hold_all_duplicates(records, groups, edit causes) }
   prove are_roots(records, existing, duplicates, causes)
   var roots = List.filled_by(records.size, index => Size(index))
-  order = spread(records, existing, groups, edit causes, edit roots)
+  order = spread(records, existing, duplicates, groups, edit causes, edit roots)
 
   // This comes last, so that a key isn't given to a record that then has to be held back.
   keepers = choose_keepers(records, groups, edit causes)
@@ -145,23 +147,24 @@ pub fn check<K: Key + Copy + Owned>(
       match verdicts[at] {
         :held(cause) => causes[at] == cause
         :accepted(cleared) => causes[at] is none
-          and clears_just_broken_links(records[at], existing, groups, keepers, cleared)
+          and clears_just_broken_links(records[at], existing, duplicates, groups, keepers, cleared)
       }
     }
 
     verdicts.push(match causes[index] {
       some(cause) => :held(cause)
-      none => :accepted(links_to_clear(record, existing, groups, keepers))
+      none => :accepted(links_to_clear(record, existing, duplicates, groups, keepers))
     })
   }
 
   prove every key: K {
-    resolves(records, existing, verdicts, key) == is_kept(existing, groups, keepers, key)
+    resolves(records, existing, duplicates, verdicts, key)
+      == is_kept(existing, duplicates, groups, keepers, key)
   }
 
   prove every record in records {
-    unkept_links(existing, groups, keepers, record.references)
-      == broken_links(records, existing, verdicts, record)
+    unkept_links(existing, duplicates, groups, keepers, record.references)
+      == broken_links(records, existing, duplicates, verdicts, record)
   }
 
   Report { verdicts, roots, order }
@@ -179,7 +182,7 @@ fn own_fault<K: Key + Copy + Owned>(
       :exists(key) => record.problem is none and record.key == key and existing.has(key)
       :dangling(link) => is_admissible(record, existing)
         and link == record.references.first_where(
-          each => needs_batch(each, existing) and not groups.of_key.has(each.target)
+          each => needs_new_key(each, existing) and not groups.of_key.has(each.target)
         )
       :duplicate(_, _) | :depends(_, _) => false
     }
@@ -187,7 +190,7 @@ fn own_fault<K: Key + Copy + Owned>(
 
   claim if result is none {
     is_admissible(record, existing) and every reference in record.references {
-      if needs_batch(reference, existing) { groups.of_key.has(reference.target) }
+      if needs_new_key(reference, existing) { groups.of_key.has(reference.target) }
     }
   }
 
@@ -201,6 +204,17 @@ fn own_fault<K: Key + Copy + Owned>(
   }
 
   none
+}
+
+// Whether the key exists and isn't disputed, so that a reference to it needs nothing of the batch.
+// Each record with a disputed key has a fault of its own, so that key is lost like any other.
+fn leads_to_existing<K: Key + Copy + Owned>(
+  existing: Set<K>,
+  duplicates: Duplicates,
+  groups: Groups<K>,
+  key: K,
+) -> Bool {
+  existing.has(key) and not (duplicates is :hold_all and groups.of_key.has(key))
 }
 
 // Holds back every record that shares its key. The first of a group names the second as the other
@@ -263,18 +277,20 @@ fn choose_keepers<K: Key + Copy + Owned>(
 fn links_to_clear<K: Key + Copy + Owned>(
   record: Record<K>,
   existing: Set<K>,
+  duplicates: Duplicates,
   groups: Groups<K>,
   keepers: [Size?],
 ) -> List<Cleared<K>> {
   proved require every _, group in groups.of_key { group < keepers.size }
-  claim clears_just_broken_links(record, existing, groups, keepers, result)
+  claim clears_just_broken_links(record, existing, duplicates, groups, keepers, result)
 
   var cleared = List<Cleared<K>>()
   for position, reference in record.references {
     invariant references_of(cleared)
-      == unkept_links(existing, groups, keepers, record.references[..position])
+      == unkept_links(existing, duplicates, groups, keepers, record.references[..position])
 
-    if reference.is_required or existing.has(reference.target) { continue }
+    if reference.is_required { continue }
+    if leads_to_existing(existing, duplicates, groups, reference.target) { continue }
     match groups.of_key.get(reference.target) {
       none => cleared.push(Cleared { reference, held: none })
       some(group) => if keepers[group] is none { cleared.push(Cleared { reference, held: group }) }

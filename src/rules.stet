@@ -3,16 +3,28 @@ part of quarantine
 // The words that the public claims are written in. None of them is compiled, and none calls the
 // code that it judges.
 
-// Whether an accepted or an existing record has the key.
+// Whether an accepted record has the key, or an existing one does and the key isn't disputed.
 pub spec fn resolves<K: Key + Copy + Owned>(
   records: [Record<K>],
   existing: Set<K>,
+  duplicates: Duplicates,
   verdicts: [Verdict<K>],
   key: K,
 ) -> Bool {
-  existing.has(key) or any index in 0..min(records.size, verdicts.size) {
-    records[index].key == key and verdicts[index] is :accepted(_)
-  }
+  exists_undisputed(records, existing, duplicates, key)
+    or any index in 0..min(records.size, verdicts.size) {
+      records[index].key == key and verdicts[index] is :accepted(_)
+    }
+}
+
+// Whether the key exists, and under `:hold_all`, no record of the batch has it.
+pub spec fn exists_undisputed<K: Key + Copy + Owned>(
+  records: [Record<K>],
+  existing: Set<K>,
+  duplicates: Duplicates,
+  key: K,
+) -> Bool {
+  existing.has(key) and (duplicates is :keep_first or every record in records { record.key != key })
 }
 
 // Whether both a record of the batch and an existing one have the key.
@@ -24,15 +36,17 @@ pub spec fn is_new_and_existing<K: Key + Copy + Owned>(
   existing.has(key) and any record in records { record.key == key }
 }
 
-// A record's optional links that lead to no accepted or existing record.
+// A record's optional links that lead nowhere.
 pub spec fn broken_links<K: Key + Copy + Owned>(
   records: [Record<K>],
   existing: Set<K>,
+  duplicates: Duplicates,
   verdicts: [Verdict<K>],
   record: Record<K>,
 ) -> [Reference<K>] {
   record.references.filter(
-    link => not link.is_required and not resolves(records, existing, verdicts, link.target)
+    link => not link.is_required
+      and not resolves(records, existing, duplicates, verdicts, link.target)
   )
 }
 
@@ -74,9 +88,10 @@ pub spec fn is_consistent<K: Key + Copy + Owned>(
         })
         and every reference in record.references {
           if reference.is_required {
-            existing.has(reference.target) or any other in 0..records.size {
-              chosen[other] and records[other].key == reference.target
-            }
+            exists_undisputed(records, existing, duplicates, reference.target)
+              or any other in 0..records.size {
+                chosen[other] and records[other].key == reference.target
+              }
           }
         }
     }
@@ -104,7 +119,7 @@ pub spec fn Report.is_justified(
 ) -> Bool {
   @verdicts.size == records.size and every index, verdict in @verdicts {
     if verdict is :held(cause) {
-      is_true_of_batch(records, existing, index, cause) and match cause {
+      is_true_of_batch(records, existing, duplicates, index, cause) and match cause {
         :duplicate(_, other) =>
           duplicates is :hold_all or (other < index and @verdicts[other] is :accepted(_))
         :depends(link, _) => @all_fell_before(records, link.target, index)
@@ -118,6 +133,7 @@ pub spec fn Report.is_justified(
 pub spec fn is_true_of_batch<K: Key + Copy + Owned>(
   records: [Record<K>],
   existing: Set<K>,
+  duplicates: Duplicates,
   index: Int,
   cause: Cause<K>,
 ) -> Bool {
@@ -129,7 +145,8 @@ pub spec fn is_true_of_batch<K: Key + Copy + Owned>(
     :duplicate(key, other) => record.key == key and are_rivals(records, index, other)
     :dangling(link) => record.references.has(link) and dangles(records, existing, link)
     :depends(link, other) => record.references.has(link)
-      and needs_batch(link, existing)
+      and link.is_required
+      and not exists_undisputed(records, existing, duplicates, link.target)
       and other < records.size
       and records[other].key == link.target
   }
@@ -184,11 +201,14 @@ pub spec fn dangles<K: Key + Copy + Owned>(
   existing: Set<K>,
   reference: Reference<K>,
 ) -> Bool {
-  needs_batch(reference, existing) and every each in records { each.key != reference.target }
+  needs_new_key(reference, existing) and every each in records { each.key != reference.target }
 }
 
-// Whether a reference has to be met by a record of the batch.
-pub spec fn needs_batch<K: Key + Copy + Owned>(reference: Reference<K>, existing: Set<K>) -> Bool {
+// Whether a reference requires a key that doesn't exist.
+pub spec fn needs_new_key<K: Key + Copy + Owned>(
+  reference: Reference<K>,
+  existing: Set<K>,
+) -> Bool {
   reference.is_required and not existing.has(reference.target)
 }
 
@@ -271,6 +291,7 @@ pub spec fn accepted_before<K: Key + Copy + Owned>(verdicts: [Verdict<K>], index
 pub spec fn are_fit<K: Key + Copy + Owned>(
   records: [Record<K>],
   existing: Set<K>,
+  duplicates: Duplicates,
   verdicts: [Verdict<K>],
   imported: [Record<K>],
   count: Int,
@@ -278,7 +299,8 @@ pub spec fn are_fit<K: Key + Copy + Owned>(
   count <= verdicts.size and every index in 0..count {
     if verdicts[index] is :accepted(_) {
       place = accepted_before(verdicts, index)
-      place < imported.size and is_fit(records, existing, verdicts, index, imported[place])
+      place < imported.size
+        and is_fit(records, existing, duplicates, verdicts, index, imported[place])
     }
   }
 }
@@ -288,6 +310,7 @@ pub spec fn are_fit<K: Key + Copy + Owned>(
 pub spec fn is_fit<K: Key + Copy + Owned>(
   records: [Record<K>],
   existing: Set<K>,
+  duplicates: Duplicates,
   verdicts: [Verdict<K>],
   index: Int,
   after: Record<K>,
@@ -295,9 +318,11 @@ pub spec fn is_fit<K: Key + Copy + Owned>(
   0 <= index < records.size
     and after.key == records[index].key
     and after.problem is none
-    and (every link in after.references { resolves(records, existing, verdicts, link.target) })
+    and (every link in after.references {
+      resolves(records, existing, duplicates, verdicts, link.target)
+    })
     and every link in records[index].references {
-      if resolves(records, existing, verdicts, link.target) {
+      if resolves(records, existing, duplicates, verdicts, link.target) {
         copies_of(records[index].references, link) <= copies_of(after.references, link)
       }
     }

@@ -70,6 +70,7 @@ pub fn split<Row: Owned, K: Key + Copy + Owned>(
     are_fit(
       (old rows).map(describe),
       existing,
+      duplicates,
       result.report.verdicts,
       result.accepted.map(describe),
       (old rows).size,
@@ -99,6 +100,7 @@ pub fn split<Row: Owned, K: Key + Copy + Owned>(
   records = rows.map(describe)
   report = check(records, existing, duplicates)
   imported = accepted_keys(records, report.verdicts)
+  disputed = disputed_keys(records, existing, duplicates)
 
   var accepted = List<Row>(), held = List<Held<Row>>()
   for index, row in take rows {
@@ -107,7 +109,7 @@ pub fn split<Row: Owned, K: Key + Copy + Owned>(
     invariant are_held_rows(old rows, report.verdicts, held)
     invariant every each in held { each.index < index }
     invariant are_accepted_rows(old rows, report.verdicts[..index], accepted)
-    invariant are_fit(records, existing, report.verdicts, accepted.map(describe), index)
+    invariant are_fit(records, existing, duplicates, report.verdicts, accepted.map(describe), index)
 
     match report.verdicts[index] {
       :held(_) => held.push(Held { index, row })
@@ -116,9 +118,10 @@ pub fn split<Row: Owned, K: Key + Copy + Owned>(
         var mended = row
         for link in cleared { clear(edit mended, link.reference) }
         after = describe(mended)
-        if clear_fault(records[index], cleared, after, existing, imported) is some(fault) {
+        if clear_fault(records[index], cleared, after, existing, disputed, imported)
+            is some(fault) {
           // No row is refused that's fit to import. A claim can't say so, as it can't call `clear`.
-          prove not is_fit(records, existing, report.verdicts, index, after)
+          prove not is_fit(records, existing, duplicates, report.verdicts, index, after)
           fail BadClear { index, fault }
         }
 
@@ -145,20 +148,43 @@ fn accepted_keys<K: Key + Copy + Owned>(records: [Record<K>], verdicts: [Verdict
   keys
 }
 
+fn disputed_keys<K: Key + Copy + Owned>(
+  records: [Record<K>],
+  existing: Set<K>,
+  duplicates: Duplicates,
+) -> Set<K> {
+  claim every key: K {
+    result.has(key)
+      == (existing.has(key) and not exists_undisputed(records, existing, duplicates, key))
+  }
+
+  var keys = Set<K>()
+  if duplicates is :keep_first { return keys }
+  for record in records {
+    if record.key is some(key) and existing.has(key) { keys.add(key) }
+  }
+
+  keys
+}
+
 fn clear_fault<K: Key + Copy + Owned>(
   before: Record<K>,
   cleared: [Cleared<K>],
   after: Record<K>,
   existing: Set<K>,
+  disputed: Set<K>,
   imported: Set<K>,
 ) -> ClearFault? {
-  proved require every link in cleared { not is_sound(link.reference, existing, imported) }
+  proved require every link in cleared {
+    not is_sound(link.reference, existing, disputed, imported)
+  }
+
   claim (result is none)
     == (after.key == before.key
       and after.problem is none
-      and (every link in after.references { is_sound(link, existing, imported) })
+      and (every link in after.references { is_sound(link, existing, disputed, imported) })
       and every link in before.references {
-        if is_sound(link, existing, imported) {
+        if is_sound(link, existing, disputed, imported) {
           copies_of(before.references, link) <= copies_of(after.references, link)
         }
       })
@@ -166,16 +192,23 @@ fn clear_fault<K: Key + Copy + Owned>(
   if after.key != before.key { return :changed_key }
   if after.problem is some(problem) { return :made_invalid(problem) }
   for reference in after.references {
-    if not is_sound(reference, existing, imported) { return :left_dangling(reference.field) }
+    if not is_sound(reference, existing, disputed, imported) {
+      return :left_dangling(reference.field)
+    }
   }
 
   if keeps_the_rest(before.references, cleared, after.references) { return none }
-  link = try dropped_link(before.references, after.references, existing, imported)
+  link = try dropped_link(before.references, after.references, existing, disputed, imported)
   :dropped_sound_link(link.field)
 }
 
-fn is_sound<K: Key + Copy + Owned>(link: Reference<K>, existing: Set<K>, imported: Set<K>) -> Bool {
-  imported.has(link.target) or existing.has(link.target)
+fn is_sound<K: Key + Copy + Owned>(
+  link: Reference<K>,
+  existing: Set<K>,
+  disputed: Set<K>,
+  imported: Set<K>,
+) -> Bool {
+  imported.has(link.target) or (existing.has(link.target) and not disputed.has(link.target))
 }
 
 // Whether every link but the cleared ones is still there, in its old order. That's what most
@@ -218,10 +251,13 @@ fn dropped_link<K: Key + Copy + Owned>(
   before: [Reference<K>],
   after: [Reference<K>],
   existing: Set<K>,
+  disputed: Set<K>,
   imported: Set<K>,
 ) -> Reference<K>? {
   claim (result is none) == every link in before {
-    if is_sound(link, existing, imported) { copies_of(before, link) <= copies_of(after, link) }
+    if is_sound(link, existing, disputed, imported) {
+      copies_of(before, link) <= copies_of(after, link)
+    }
   }
 
   var unmatched = Map<(Text, K), Int>()
@@ -235,14 +271,14 @@ fn dropped_link<K: Key + Copy + Owned>(
 
   for at, link in before {
     invariant every other in before {
-      if is_sound(other, existing, imported) {
+      if is_sound(other, existing, disputed, imported) {
         0
           <= (unmatched.get((other.field, other.target)) else 0)
           == copies_of(after, other) - copies_of(before[..at], other)
       }
     }
 
-    if not is_sound(link, existing, imported) { continue }
+    if not is_sound(link, existing, disputed, imported) { continue }
     left = unmatched.get((link.field, link.target)) else 0
     if left <= 0 { return link }
     unmatched[(link.field, link.target)] = left - 1

@@ -11,6 +11,7 @@ type Need { index: Size, position: Size }
 fn spread<K: Key + Copy + Owned>(
   records: [Record<K>],
   existing: Set<K>,
+  duplicates: Duplicates,
   groups: Groups<K>,
   edit causes: [Cause<K>?],
   edit roots: [Size],
@@ -18,11 +19,19 @@ fn spread<K: Key + Copy + Owned>(
   proved require groups.fit(records), causes.size == records.size, are_chain_ends(causes, roots)
   claim terminates
   claim only_adds(old causes, causes)
-  claim only_adds_dependents(records, existing, groups.of_record, old causes, causes, result)
-  claim has_settled(records, existing, groups, causes)
+  claim only_adds_dependents(
+    records,
+    existing,
+    duplicates,
+    groups.of_record,
+    old causes,
+    causes,
+    result,
+  )
+  claim has_settled(records, existing, duplicates, groups, causes)
   claim are_chain_ends(causes, roots)
 
-  needs = needs_by_group(records, existing, groups)
+  needs = needs_by_group(records, existing, duplicates, groups)
   var standing = count_standing(groups.of_record, causes)
   var lost = Deque<Size>()
   for group, count in standing {
@@ -44,7 +53,15 @@ fn spread<K: Key + Copy + Owned>(
 
     spec work = lost.size + causes.count(cause => cause is none)
     for done, need in needs[group] {
-      invariant only_adds_dependents(records, existing, groups.of_record, old causes, causes, order)
+      invariant only_adds_dependents(
+        records,
+        existing,
+        duplicates,
+        groups.of_record,
+        old causes,
+        causes,
+        order,
+      )
       invariant order.turns.size == records.size and every each in order.turns { 0 <= each < turn }
       invariant are_counts(groups.of_record, causes, standing, records.size)
       invariant are_lost(lost.items(), groups.of_record, standing) and standing[group] == 0
@@ -73,25 +90,27 @@ fn spread<K: Key + Copy + Owned>(
 fn needs_by_group<K: Key + Copy + Owned>(
   records: [Record<K>],
   existing: Set<K>,
+  duplicates: Duplicates,
   groups: Groups<K>,
 ) -> List<List<Need>> {
   proved require groups.fit(records)
-  claim are_needs(records, existing, groups, result)
+  claim are_needs(records, existing, duplicates, groups, result)
   claim every index, record in records {
-    lists_needs(record, index, existing, groups, result, record.references.size)
+    lists_needs(record, index, existing, duplicates, groups, result, record.references.size)
   }
 
   var needs = List.filled(records.size, List<Need>())
   for index, record in records {
     invariant every at in 0..index {
-      lists_needs(records[at], at, existing, groups, needs, records[at].references.size)
+      lists_needs(records[at], at, existing, duplicates, groups, needs, records[at].references.size)
     }
 
     for position, reference in record.references {
-      invariant are_needs(records, existing, groups, needs)
-      invariant lists_needs(record, index, existing, groups, needs, position)
+      invariant are_needs(records, existing, duplicates, groups, needs)
+      invariant lists_needs(record, index, existing, duplicates, groups, needs, position)
 
-      if not reference.is_required or existing.has(reference.target) { continue }
+      if not reference.is_required { continue }
+      if leads_to_existing(existing, duplicates, groups, reference.target) { continue }
       group = groups.of_key.get(reference.target) else continue
       needs[group].push(Need { index, position })
     }

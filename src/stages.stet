@@ -17,7 +17,7 @@ spec fn are_roots<K: Key + Copy + Owned>(
 ) -> Bool {
   every index, found in causes {
     if found is some(cause) {
-      is_true_of_batch(records, existing, index, cause)
+      is_true_of_batch(records, existing, duplicates, index, cause)
         and cause is not :depends(_, _)
         and (duplicates is :hold_all or cause is not :duplicate(_, _))
     }
@@ -59,6 +59,7 @@ spec fn only_adds_duplicates<K: Key + Copy + Owned>(
 spec fn only_adds_dependents<K: Key + Copy + Owned>(
   records: [Record<K>],
   existing: Set<K>,
+  duplicates: Duplicates,
   group_of: [Size],
   before: [Cause<K>?],
   after: [Cause<K>?],
@@ -69,7 +70,7 @@ spec fn only_adds_dependents<K: Key + Copy + Owned>(
     and group_of.size == records.size
     and every index, found in after {
       if before[index] is none and found is some(cause) {
-        is_true_of_batch(records, existing, index, cause)
+        is_true_of_batch(records, existing, duplicates, index, cause)
           and cause is :depends(_, group)
           and group_of[group] == group
           and every other in 0..records.size {
@@ -97,10 +98,21 @@ spec fn are_chain_ends<K: Key + Copy + Owned>(causes: [Cause<K>?], roots: [Size]
   }
 }
 
+// Whether a reference has to be met by a record of the batch.
+spec fn needs_batch<K: Key + Copy + Owned>(
+  reference: Reference<K>,
+  existing: Set<K>,
+  duplicates: Duplicates,
+  groups: Groups<K>,
+) -> Bool {
+  reference.is_required and not leads_to_existing(existing, duplicates, groups, reference.target)
+}
+
 // Whether each need is a real one, and is listed under the group that it needs.
 spec fn are_needs<K: Key + Copy + Owned>(
   records: [Record<K>],
   existing: Set<K>,
+  duplicates: Duplicates,
   groups: Groups<K>,
   needs: [List<Need>],
 ) -> Bool {
@@ -108,7 +120,7 @@ spec fn are_needs<K: Key + Copy + Owned>(
     every need in listed {
       need.index < records.size
         and need.position < records[need.index].references.size
-        and needs_batch(records[need.index].references[need.position], existing)
+        and needs_batch(records[need.index].references[need.position], existing, duplicates, groups)
         and groups.of_key.get(records[need.index].references[need.position].target) == group
     }
   }
@@ -119,13 +131,14 @@ spec fn lists_needs<K: Key + Copy + Owned>(
   record: Record<K>,
   index: Int,
   existing: Set<K>,
+  duplicates: Duplicates,
   groups: Groups<K>,
   needs: [List<Need>],
   count: Int,
 ) -> Bool {
   every position, reference in record.references {
     if position < count
-        and needs_batch(reference, existing)
+        and needs_batch(reference, existing, duplicates, groups)
         and groups.of_key.get(reference.target) is some(group) {
       group < needs.size
         and any need in needs[group] { need.index == index and need.position == position }
@@ -216,6 +229,7 @@ spec fn misses_no_loss<K: Key + Copy + Owned>(
 spec fn has_settled<K: Key + Copy + Owned>(
   records: [Record<K>],
   existing: Set<K>,
+  duplicates: Duplicates,
   groups: Groups<K>,
   causes: [Cause<K>?],
 ) -> Bool {
@@ -224,7 +238,7 @@ spec fn has_settled<K: Key + Copy + Owned>(
     and every index, record in records {
       if causes[index] is none {
         every reference in record.references {
-          if needs_batch(reference, existing)
+          if needs_batch(reference, existing, duplicates, groups)
               and groups.of_key.get(reference.target) is some(group) {
             any other in 0..records.size {
               groups.of_record[other] == group and causes[other] is none
@@ -267,14 +281,15 @@ spec fn are_keepers<K: Key + Copy + Owned>(
     }
 }
 
-// Whether a key exists or has a keeper.
+// Whether a key leads to an existing record or has a keeper.
 spec fn is_kept<K: Key + Copy + Owned>(
   existing: Set<K>,
+  duplicates: Duplicates,
   groups: Groups<K>,
   keepers: [Size?],
   key: K,
 ) -> Bool {
-  existing.has(key)
+  leads_to_existing(existing, duplicates, groups, key)
     or (groups.of_key.get(key) is some(group)
       and group < keepers.size
       and keepers[group] is not none)
@@ -282,30 +297,34 @@ spec fn is_kept<K: Key + Copy + Owned>(
 
 spec fn unkept_links<K: Key + Copy + Owned>(
   existing: Set<K>,
+  duplicates: Duplicates,
   groups: Groups<K>,
   keepers: [Size?],
   links: [Reference<K>],
 ) -> [Reference<K>] {
-  links.filter(link => not link.is_required and not is_kept(existing, groups, keepers, link.target))
+  links.filter(
+    link => not link.is_required and not is_kept(existing, duplicates, groups, keepers, link.target)
+  )
 }
 
 spec fn clears_just_broken_links<K: Key + Copy + Owned>(
   record: Record<K>,
   existing: Set<K>,
+  duplicates: Duplicates,
   groups: Groups<K>,
   keepers: [Size?],
   cleared: [Cleared<K>],
 ) -> Bool {
-  references_of(cleared) == unkept_links(existing, groups, keepers, record.references)
+  references_of(cleared) == unkept_links(existing, duplicates, groups, keepers, record.references)
     and (every link in cleared {
       record.references.has(link.reference)
         and link.held == groups.of_key.get(link.reference.target)
         and not link.reference.is_required
-        and not is_kept(existing, groups, keepers, link.reference.target)
+        and not is_kept(existing, duplicates, groups, keepers, link.reference.target)
     })
     and every reference in record.references {
       reference.is_required
-        or is_kept(existing, groups, keepers, reference.target)
+        or is_kept(existing, duplicates, groups, keepers, reference.target)
         or any link in cleared { link.reference == reference }
     }
 }

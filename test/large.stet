@@ -1,6 +1,6 @@
 // Runs batches of a million records through the package, in the shapes that would overflow the
 // stack or take quadratic time if rejection were spread carelessly.
-import quarantine { Duplicates, Record, optional, required }
+import quarantine { Duplicates, Record, Reference, optional, required }
 
 const size = 1_000_000
 
@@ -18,11 +18,12 @@ fn run(
   accepted: Int,
   chain: Int,
   duplicates: Duplicates = :keep_first,
+  existing: Set<Text> = Set(),
 ) {
   start = Clock.monotonic()
   parts = quarantine.split(
     records,
-    Set(),
+    existing,
     record => record,
     (edit record, link) => { record.references.retain(reference => reference != link) },
     duplicates,
@@ -73,6 +74,15 @@ fn main() {
   })
 
   run("a tree with half its optional links cleared", scattered, size, 0)
+
+  // The odd keys also exist. Of the even records, half require one and half may do without it.
+  merged = List.filled_by(size, n => Record {
+    key: key(n),
+    references: [Reference { field: "customer", target: key(n + 1), is_required: n % 4 == 0 }],
+  })
+
+  odd_keys = Set.of(List.filled_by(size / 2, n => key(2 * n + 1)))
+  run("half the keys are disputed", merged, size / 4, 2, :hold_all, odd_keys)
   run_hub()
 }
 

@@ -1,4 +1,4 @@
-import quarantine { BadClear, ClearFault, Held, Record, Reference }
+import quarantine { BadClear, ClearFault, Duplicates, Held, Record, Reference }
 
 data Person { name: Text, boss: Text? = none, friends: List<Text> = [], age: Int = 30 }
 
@@ -154,15 +154,21 @@ test "each row comes back once, and the accepted ones pass again untouched" (dra
   expect again.accepted == parts.accepted
 }
 
-test "an accepted row changes only by a call of clear for each broken link" (drawn: Drawn) {
+test "an accepted row changes only by a call of clear for each broken link" (
+  drawn: Drawn,
+  duplicates: Duplicates,
+) {
   rows = rows_of(drawn)
   var calls = List<(Int, Text)>()
   parts = quarantine.split(rows, existing(), describe, (edit person, link) => {
     calls.push((person.age, link.target))
     unfriend(edit person, link)
-  })
+  }, duplicates)
 
-  known = existing().union(Set.of(parts.accepted.map(person => person.name)))
+  var known = existing()
+  if duplicates is :hold_all { known = known.difference(Set.of(rows.map(row => row.name))) }
+  known.extend(parts.accepted.map(person => person.name))
+
   var expected_rows = List<Person>(), expected_calls = List<(Int, Text)>()
   for index, row in rows {
     if parts.report.verdicts[index] is :held(_) { continue }
