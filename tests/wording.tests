@@ -1,0 +1,81 @@
+// How keys, problems, fields and names are written in an explanation or a `BadClear`.
+import quarantine { BadClear, Record, required }
+
+fn line(index: Size) -> Text { "line {index + 1}" }
+
+// Explains a lone record whose boss is missing.
+fn missing_boss<K: Key + Copy + Owned + Shown>(boss: K) -> Text {
+  quarantine.check([Record { key: none, references: [required("boss", boss)] }], Set())
+    .explain(0, line)
+}
+
+test "a text key shows its stray space, its emptiness or its line break" {
+  bosses: List<Text> = ["Ann ", "", "x\ny"]
+  records: List<Record<Text>> = [Record { key: "Ann" }]
+  report = quarantine.check(
+    records + bosses.map(boss => Record { key: none, references: [required("boss", boss)] }),
+    Set(),
+  )
+
+  expect [1, 2, 3].map(index => report.explain(index, line)) == [
+    `line 2 requires "Ann " as its boss, which doesn't exist`,
+    `line 3 requires "" as its boss, which doesn't exist`,
+    `line 4 requires "x\ny" as its boss, which doesn't exist`,
+  ]
+}
+
+test "a chain that ends at a disputed text key quotes it" {
+  records: List<Record<Text>> = [
+    Record { key: "c7" },
+    Record { key: "o1", references: [required("customer", "c7")] },
+    Record { key: none, references: [required("order", "o1")] },
+  ]
+
+  expect quarantine.check(records, Set<Text>.of(["c7"]), :hold_all).explain(2, line)
+    == "line 3 requires line 2 as its order, which requires line 1 as its customer, "
+      + `which has the key "c7", which already exists`
+}
+
+test "a line break in a problem is escaped, and its cause keeps the real one" {
+  report = quarantine.check([Record<Text> { key: none, problem: "bad age: \"4\n2\"" }], Set())
+  expect report.explain(0, line) == `line 1 is invalid: bad age: "4\n2"`
+  expect report.verdicts[0] == :held(:invalid("bad age: \"4\n2\""))
+}
+
+test "a line break in a refusal is escaped" {
+  expect "{BadClear { index: 1, fault: :made_invalid("bad age: \"4\n2\"") }}"
+    == `after its links were cleared, the row at index 1 is invalid: bad age: "4\n2"`
+}
+
+type Id = product(Text)
+
+type UserId = distinct Text
+
+// A key that chooses its own text.
+data Sku { code: Text }
+
+Sku is Shown {
+  fn text(self) -> Text { "SKU {@code}" }
+}
+
+test "a distinct Text is quoted too" {
+  expect missing_boss(UserId("Ann ")) == `line 1 requires "Ann " as its boss, which doesn't exist`
+}
+
+test "a key that isn't text reads as it's printed" {
+  (sentence, key) = each(
+    (missing_boss(7), "7"),
+    (missing_boss(Char('a')), "a"),
+    (missing_boss(Char('"')), `"`),
+    (missing_boss((Text("Ann "), 7)), `("Ann ", 7)`),
+    (missing_boss(Sku { code: "k 1" }), "SKU k 1"),
+  )
+
+  expect sentence == "line 1 requires {key} as its boss, which doesn't exist"
+}
+
+test "text inside a variant is quoted just once" {
+  item = Record { key: none, references: [required("product", Id.product("kettel"))] }
+  expect quarantine.check([item], Set()).explain(0, line)
+    == `line 1 requires product("kettel") as its product, which doesn't exist`
+}
