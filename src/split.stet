@@ -24,6 +24,8 @@ pub type ClearFault =
 
 BadClear is Shown {
   fn text(self) -> Text {
+    claim is_one_line(result)
+
     outcome = match @fault {
       :changed_key => "has another key"
       :made_invalid(problem) => "is invalid: {problem}"

@@ -1,5 +1,5 @@
 // How keys, problems, fields and names are written in an explanation or a `BadClear`.
-import quarantine { BadClear, Record, required }
+import quarantine { BadClear, ClearFault, Record, required }
 
 fn line(index: Size) -> Text { "line {index + 1}" }
 
@@ -78,4 +78,63 @@ test "text inside a variant is quoted just once" {
   item = Record { key: none, references: [required("product", Id.product("kettel"))] }
   expect quarantine.check([item], Set()).explain(0, line)
     == `line 1 requires product("kettel") as its product, which doesn't exist`
+}
+
+// How each character should be written in a problem, a field or a name.
+fn written(c: Char) -> Text {
+  match Int(c) {
+    0x0a => `\n`
+    0..=0x1f | 0x7f => "\\x{Int(c).hex(2)}"
+    0x80..=0x9f | 0x2028 | 0x2029 => "\\u\{{Int(c).hex(2)}\}"
+    else => "{c}"
+  }
+}
+
+fn bare(text: Str) -> Text { text.char_list().map(written).join("") }
+
+fn quoted(text: Str) -> Text { "\"{bare(text.replace(`\`, `\\`).replace(`"`, `\"`))}\"" }
+
+// Puts the text in every place where a caller's data reaches an explanation or a refusal.
+fn expect_written_exactly(text: Text) {
+  taken = "{text}1"
+  shared = "{text}2"
+  records: List<Record<Text>> = [
+    Record { key: "root", problem: text },
+    Record { key: "next", references: [required(text, "root")] },
+    Record { key: none, references: [required(text, "next")] },
+    Record { key: none, references: [required(text, "{text}?")] },
+    Record { key: taken },
+    Record { key: shared },
+    Record { key: shared },
+  ]
+
+  report = quarantine.check(records, Set.of([taken]))
+  word = bare(text)
+  link = "requires {word} as its {word}, which"
+  expect List.filled_by(records.size, index => report.explain(index, _ => text, max_links: 1)) == [
+    "{word} is invalid: {word}",
+    "{word} {link} is invalid: {word}",
+    "{word} {link} ultimately requires {word}, which is invalid: {word}",
+    "{word} requires {quoted("{text}?")} as its {word}, which doesn't exist",
+    "{word} has the key {quoted(taken)}, which already exists",
+    "{word} is accepted",
+    "{word} has the key {quoted(shared)}, as {word} does",
+  ]
+
+  expect [missing_boss(text), missing_boss(Id.product(text)), missing_boss(Sku { code: text })]
+    == [quoted(text), "product({quoted(text)})", "SKU {word}"].map(
+      key => "line 1 requires {key} as its boss, which doesn't exist"
+    )
+
+  faults: List<ClearFault> = [:made_invalid(text), :left_dangling(text), :dropped_sound_link(text)]
+  for fault in faults { expect "{BadClear { index: 1, fault }}".ends_with(" {word}") }
+}
+
+test "any text is written exactly, and on one line" (text: Text) { expect_written_exactly(text) }
+
+test "so is each control character, each separator and their neighbors" {
+  for code in List.filled_by(0x100, n => n) + List.filled_by(0x10, n => 0x2020 + n) {
+    c = Char.of(u32(code)) else panic("none of these is a surrogate")
+    expect_written_exactly("{c}é{c}{c}")
+  }
 }
