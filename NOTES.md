@@ -20,8 +20,6 @@
 - **Should `clear` be given all of a row's broken links at once?** It's given one at a time, which
   is simpler to write, but quadratic for a row with a very long list. Changing that breaks every
   caller.
-- **Should `explain` quote text keys?** It prints them as they are, so a blank key leaves only a
-  gap, and a key with a line break can pass for another line of the report.
 
 ## Rules that must always hold
 1. No reference in my import dangles: each one that an accepted record keeps leads to an accepted
@@ -35,6 +33,7 @@
 6. Every record that is held back has a true chain of causes, which ends at something I can mend.
 7. Under `:hold_all`, no accepted record keeps a reference to a key that both an existing record and
    a record of the batch have. Such a key is *disputed*, and a reference to it leads nowhere.
+8. Each explanation, and the text of each `BadClear`, is one line, whatever is in my data.
 
 ## Other rules
 - A record has one cause, even if it has several faults. It's the first that applies of: invalid,
@@ -49,3 +48,6 @@
 - If a record requires the same lost key twice, its cause names the first of those references.
 - Under `:hold_all`, a duplicate's cause names the first other record with its key.
 - A record may refer to itself.
+- A line feed's escape is `\n`. The other ASCII controls are written like `\x0d`, and U+0080 to
+  U+009F, U+2028 and U+2029 like `\u{85}`.
+- A distinct Text is a text key. A key whose type has its own `text` isn't, so it gets no quotes.

@@ -5,7 +5,7 @@ pub module
 
 must not panic
 
-part src/groups, src/report, src/rules, src/split, src/spread, src/stages
+part src/groups, src/report, src/rules, src/split, src/spread, src/stages, src/wording
 
 // What the package needs to know of one record. For several kinds of record, make K a variant with
 // a case for each, so that customer 7 isn't taken for order 7.

@@ -76,7 +76,7 @@ pub fn Report.chain(self, index: Size) -> List<Step<K>> {
 // Tells a record's chain of causes as one sentence, or says that it's accepted. `name` is given a
 // record's index, and returns what the reader knows that record by, such as "line 12". After
 // `max_links` links the sentence skips to the root, since telling each chain of a batch in full can
-// take quadratic time.
+// take quadratic time. A text key is quoted, and line breaks and control characters are escaped.
 pub fn Report.explain<K: Key + Copy + Owned + Shown>(
   self,
   index: Size,
@@ -98,11 +98,12 @@ pub fn Report.explain<K: Key + Copy + Owned + Shown>(
   sentence.add(match @verdicts[root] {
     :accepted(_) => " is accepted"
     :held(:invalid(problem)) => " is invalid: {problem}"
-    :held(:exists(key)) => " has the key {key}, which already exists"
-    :held(:duplicate(key, other)) => " has the key {key}, as {name(other)} does"
-    :held(:dangling(link)) => " requires {link.target} as its {link.field}, which doesn't exist"
+    :held(:exists(key)) => " has the key {key_text(key)}, which already exists"
+    :held(:duplicate(key, other)) => " has the key {key_text(key)}, as {name(other)} does"
+    :held(:dangling(link)) =>
+      " requires {key_text(link.target)} as its {link.field}, which doesn't exist"
     :held(:depends(_, _)) => panic("a root doesn't depend on another record")
   })
 
-  sentence
+  on_one_line(sentence)
 }

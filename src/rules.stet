@@ -338,5 +338,7 @@ pub spec fn copies_of<K: Key + Copy + Owned>(
 
 // Whether the text has no control character, and neither a line nor a paragraph separator.
 pub spec fn is_one_line(text: [u8]) -> Bool {
-  every code in utf8_chars(text) { 0x20 <= code < 0x7f or (code > 0x9f and code != 0x2028 and code != 0x2029) }
+  every code in utf8_chars(text) {
+    0x20 <= code < 0x7f or (code > 0x9f and code != 0x2028 and code != 0x2029)
+  }
 }

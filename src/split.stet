@@ -33,7 +33,7 @@ BadClear is Shown {
       :dropped_sound_link(field) => "has also lost a sound {field}"
     }
 
-    "after its links were cleared, the row at index {@index} {outcome}"
+    on_one_line("after its links were cleared, the row at index {@index} {outcome}")
   }
 }
 
