@@ -1,25 +1,10 @@
 # Notes
 
 ## Open questions
-- **Which of two records with the same key gets in?** The spec says to hold back "just enough", so
-  the first one that has nothing else wrong with it is accepted, and references go to that one. If
-  they are really two different things, that is a guess, so a caller can ask for all of them to be
-  held back.
-- **Is a record whose key already exists an update or a duplicate?** It is held back as a duplicate,
-  and a caller who means an update leaves its key out.
-- **Can a record have a second unique key, such as an e-mail address?** No, it has at most one key,
-  which may be made of several parts. With two, finding the fewest records to hold back is NP-hard.
-  A caller finds such a clash beforehand, and marks the record as invalid.
-- **May `clear` move a sound link to another field?** No, `split` fails, since it can't tell that
-  from losing the link. That also refuses fields such as "friends[2]" when clearing renumbers them.
-  A caller who needs either can use `check`, and do the clearing.
-- **Should one row that can't be cleared fail the whole batch?** It does, as a slip in `clear`. But
-  a correct `clear` gets there too, if a row needs one of two links and both are broken, or if two
-  links can only be cleared together. The alternative is to hold that row back, which needs a new
-  cause and another round of spreading.
-- **Should `clear` be given all of a row's broken links at once?** It's given one at a time, which
-  is simpler to write, but quadratic for a row with a very long list. Changing that breaks every
-  caller.
+- **Should `explain` escape invisible characters that aren't controls?** It leaves a no-break space,
+  a zero-width space and a mark of text direction as they are, as Stet does inside a tuple. None
+  breaks the line, but "Ann" with a zero-width space still looks like "Ann". Escaping them would
+  show that, and would clutter names in scripts that need them.
 
 ## Rules that must always hold
 1. No reference in my import dangles: each one that an accepted record keeps leads to an accepted
