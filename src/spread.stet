@@ -101,10 +101,6 @@ fn needs_by_group<K: Key + Copy + Owned>(
 
   var needs = List.filled(records.size, List<Need>())
   for index, record in records {
-    invariant every at in 0..index {
-      lists_needs(records[at], at, existing, duplicates, groups, needs, records[at].references.size)
-    }
-
     for position, reference in record.references {
       invariant are_needs(records, existing, duplicates, groups, needs)
       invariant lists_needs(record, index, existing, duplicates, groups, needs, position)

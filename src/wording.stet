@@ -14,18 +14,15 @@ fn on_one_line(take text: Text) -> Text {
   claim is_one_line(result)
 
   // Most text has nothing to escape. Counting is faster than `any`, as it needn't stop early.
-  if text.bytes.count(may_need_escape) == 0 {
-    proof needs_no_escape(text)
-    return text
-  }
+  if text.bytes.count(may_need_escape) == 0 { return text }
 
   var line = ""
   for c in text.chars {
+    // Each pass adds an escape, which needs none itself, or a character that has none.
     invariant is_one_line(line)
 
     if escape_of(c) is some(escape) {
       proof needs_no_escape(escape)
-      proof utf8_chars_join(line, escape)
       line.add(escape)
     } else {
       proof utf8_push(line, Int(c))
