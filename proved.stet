@@ -1,7 +1,7 @@
 // This file is only here for its proofs. A generic function's claims are proved for the types that
 // it's called with. The demo's keys are a variant and the large test's are Text, and these are the
 // other kinds that README.md names.
-import ./quarantine { Duplicates, Record, Report, Step }
+import ./quarantine { Duplicates, Record, Report, Step, is_one_line }
 
 pub fn check_numbers(
   records: [Record<Int>],
@@ -23,4 +23,18 @@ pub fn chain_of_pairs(report: Report<(Text, Int)>, index: Size) -> List<Step<(Te
   require index < report.verdicts.size
 
   report.chain(index)
+}
+
+// An explanation is one line. With this claim on `explain` itself, its indexes would only count as
+// proved for this package's keys, and `stet add` and `stet release` would refuse the package.
+pub fn explain_texts(
+  report: Report<Text>,
+  index: Size,
+  name: fn(Size) -> Text,
+  max_links: Size,
+) -> Text {
+  require index < report.verdicts.size
+  claim is_one_line(result)
+
+  report.explain(index, name, max_links)
 }

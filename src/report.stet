@@ -84,7 +84,6 @@ pub fn Report.explain<K: Key + Copy + Owned + Shown>(
   max_links: Size = 10,
 ) -> Text {
   require index < @verdicts.size
-  claim is_one_line(result)
 
   var sentence = name(index), at = index
   for _ in 0..max_links {
