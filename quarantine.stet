@@ -18,7 +18,13 @@ pub data Record<K: Key + Copy + Owned> {
 }
 
 // A link to the record whose key is `target`. The `field` is the caller's own name for the link.
-pub data Reference<K: Key + Copy + Owned> { field: Text, target: K, is_required: Bool }
+pub data Reference<K: Key + Copy + Owned> {
+  field: Text,
+  target: K,
+  is_required: Bool,
+  // Whether its record is part of the target. Such a link is always required.
+  is_part: Bool = false,
+} where is_required or not is_part
 
 // A link that its record can't be imported without.
 pub fn required<K: Key + Copy + Owned>(take field: Text, take target: K) -> Reference<K> {
@@ -28,6 +34,12 @@ pub fn required<K: Key + Copy + Owned>(take field: Text, take target: K) -> Refe
 // A link that may be cleared if it leads nowhere.
 pub fn optional<K: Key + Copy + Owned>(take field: Text, take target: K) -> Reference<K> {
   Reference { field, target, is_required: false }
+}
+
+// A required link that makes its record part of the target, as a line is of its order. The batch's
+// parts of a key and its records with that key are a document, which gets in whole or not at all.
+pub fn part_of<K: Key + Copy + Owned>(take field: Text, take target: K) -> Reference<K> {
+  Reference { field, target, is_required: true, is_part: true }
 }
 
 // What to do when a record of the batch has the same key as another, or as an existing one.

@@ -42,7 +42,8 @@ pub type Cause<K: Key + Copy + Owned> =
   | duplicate(key: K, other: Size)
   // It requires a key that's neither in the batch nor existing.
   | dangling(reference: Reference<K>)
-  // It requires a key whose records are all held back. The first of them is at the index `other`.
+  // It requires or is part of a key whose records are all held back. The first of them is at the
+  // index `other`.
   | depends(reference: Reference<K>, other: Size)
 
 // One link in a chain of causes: why the record at `index` is held back.

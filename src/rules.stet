@@ -146,7 +146,7 @@ pub spec fn is_true_of_batch<K: Key + Copy + Owned>(
     :dangling(link) => record.references.has(link) and dangles(records, existing, link)
     :depends(link, other) => record.references.has(link)
       and link.is_required
-      and not exists_undisputed(records, existing, duplicates, link.target)
+      and (link.is_part or not exists_undisputed(records, existing, duplicates, link.target))
       and other < records.size
       and records[other].key == link.target
   }

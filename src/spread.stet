@@ -106,7 +106,13 @@ fn needs_by_group<K: Key + Copy + Owned>(
       invariant lists_needs(record, index, existing, duplicates, groups, needs, position)
 
       if not reference.is_required { continue }
-      if leads_to_existing(existing, duplicates, groups, reference.target) { continue }
+
+      // A part needs the batch's record with that key, even if the key also exists.
+      if not reference.is_part
+          and leads_to_existing(existing, duplicates, groups, reference.target) {
+        continue
+      }
+
       group = groups.of_key.get(reference.target) else continue
       needs[group].push(Need { index, position })
     }

@@ -105,7 +105,8 @@ spec fn needs_batch<K: Key + Copy + Owned>(
   duplicates: Duplicates,
   groups: Groups<K>,
 ) -> Bool {
-  reference.is_required and not leads_to_existing(existing, duplicates, groups, reference.target)
+  reference.is_required
+    and (reference.is_part or not leads_to_existing(existing, duplicates, groups, reference.target))
 }
 
 // Whether each need is a real one, and is listed under the group that it needs.
