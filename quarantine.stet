@@ -5,7 +5,14 @@ pub module
 
 must not panic
 
-part src/groups, src/report, src/rules, src/split, src/spread, src/stages, src/wording
+part src/documents
+part src/groups
+part src/report
+part src/rules
+part src/split
+part src/spread
+part src/stages
+part src/wording
 
 // What the package needs to know of one record. For several kinds of record, make K a variant with
 // a case for each, so that customer 7 isn't taken for order 7.
@@ -45,7 +52,8 @@ pub fn part_of<K: Key + Copy + Owned>(take field: Text, take target: K) -> Refer
 // What to do when a record of the batch has the same key as another, or as an existing one.
 pub type Duplicates =
   // Accept the first that has nothing else wrong with it, and let references lead to that one. If
-  // the key exists, they lead to the existing record.
+  // the key exists, they lead to the existing record. But if any record with the key is in a
+  // document, they're all held back, since nothing says whose parts are whose.
   | keep_first
   // Hold them all back, even if only one is sound, since a reference could mean any of them. If
   // the key exists, it's disputed, and a reference to it leads nowhere.
@@ -65,7 +73,7 @@ pub fn check<K: Key + Copy + Owned>(
     if result.verdicts[index] is :accepted(_) {
       is_admissible(record, existing) and every other in 0..records.size {
         if are_rivals(records, index, other) {
-          duplicates is :keep_first and result.verdicts[other] is :held(_)
+          not holds_all(records, duplicates, record) and result.verdicts[other] is :held(_)
         }
       }
     }
@@ -131,7 +139,7 @@ pub fn check<K: Key + Copy + Owned>(
   claim every index, verdict in result.verdicts {
     if verdict is :held(cause) {
       ranks_first(records, existing, duplicates, index, cause)
-        and if duplicates is :keep_first and cause is :duplicate(_, _) {
+        and if cause is :duplicate(_, _) and not holds_all(records, duplicates, records[index]) {
           every reference in records[index].references {
             if reference.is_required {
               resolves(records, existing, duplicates, result.verdicts, reference.target)
@@ -143,7 +151,7 @@ pub fn check<K: Key + Copy + Owned>(
 
   groups = Groups.of(records)
   var causes = records.map(record => own_fault(record, existing, groups))
-  if duplicates is :hold_all { hold_all_duplicates(records, groups, edit causes) }
+  hold_all_duplicates(records, duplicates, groups, edit causes)
   prove are_roots(records, existing, duplicates, causes)
   var roots = List.filled_by(records.size, index => Size(index))
   order = spread(records, existing, duplicates, groups, edit causes, edit roots)
@@ -229,32 +237,37 @@ fn leads_to_existing<K: Key + Copy + Owned>(
   existing.has(key) and not (duplicates is :hold_all and groups.of_key.has(key))
 }
 
-// Holds back every record that shares its key. The first of a group names the second as the other
-// record, and the rest name the first.
+// Holds back every record that shares its key, or with `:keep_first`, just where one of them is in
+// a document. The first of a group names the second as the other record, and the rest name the
+// first.
 fn hold_all_duplicates<K: Key + Copy + Owned>(
   records: [Record<K>],
+  duplicates: Duplicates,
   groups: Groups<K>,
   edit causes: [Cause<K>?],
 ) {
   proved require groups.fit(records), causes.size == records.size
   claim only_adds(old causes, causes)
-  claim only_adds_duplicates(records, old causes, causes)
+  claim only_adds_duplicates(records, duplicates, old causes, causes)
   claim every a in 0..records.size {
     every b in 0..records.size {
-      if are_rivals(records, a, b) { causes[a] is not none }
+      if are_rivals(records, a, b) and holds_all(records, duplicates, records[a]) {
+        causes[a] is not none
+      }
     }
   }
 
+  in_document = groups_in_documents(records, groups)
   for index, record in records {
     invariant every at in 0..index {
-      if groups.of_record[at] != at {
+      if groups.of_record[at] != at and holds_all(records, duplicates, records[at]) {
         causes[at] is not none and causes[groups.of_record[at]] is not none
       }
     }
 
     key = record.key else continue
     first = groups.of_record[index]
-    if first == index { continue }
+    if first == index or (duplicates is :keep_first and not in_document[first]) { continue }
     if causes[first] is none { causes[first] = :duplicate(key, index) }
     if causes[index] is none { causes[index] = :duplicate(key, first) }
   }

@@ -73,6 +73,22 @@ pub spec fn are_rivals<K: Key + Copy + Owned>(records: [Record<K>], a: Int, b: I
     and records[a].key == records[b].key
 }
 
+// Whether a record is part of the key, or one that has the key is part of anything.
+pub spec fn touches_document<K: Key + Copy + Owned>(records: [Record<K>], key: K) -> Bool {
+  any record in records {
+    any link in record.references { link.is_part and (link.target == key or record.key == key) }
+  }
+}
+
+// Whether sharing this record's key holds back all that have it, so that none of them keeps it.
+pub spec fn holds_all<K: Key + Copy + Owned>(
+  records: [Record<K>],
+  duplicates: Duplicates,
+  record: Record<K>,
+) -> Bool {
+  duplicates is :hold_all or (record.key is some(key) and touches_document(records, key))
+}
+
 // Whether the `chosen` records could be imported, once their optional links were cleared.
 pub spec fn is_consistent<K: Key + Copy + Owned>(
   records: [Record<K>],
@@ -84,7 +100,9 @@ pub spec fn is_consistent<K: Key + Copy + Owned>(
     if chosen[index] {
       is_admissible(record, existing)
         and (every other in 0..records.size {
-          if are_rivals(records, index, other) { duplicates is :keep_first and not chosen[other] }
+          if are_rivals(records, index, other) {
+            not holds_all(records, duplicates, record) and not chosen[other]
+          }
         })
         and every reference in record.references {
           if reference.is_required {
@@ -120,8 +138,8 @@ pub spec fn Report.is_justified(
   @verdicts.size == records.size and every index, verdict in @verdicts {
     if verdict is :held(cause) {
       is_true_of_batch(records, existing, duplicates, index, cause) and match cause {
-        :duplicate(_, other) =>
-          duplicates is :hold_all or (other < index and @verdicts[other] is :accepted(_))
+        :duplicate(_, other) => holds_all(records, duplicates, records[index])
+          or (other < index and @verdicts[other] is :accepted(_))
         :depends(link, _) => @all_fell_before(records, link.target, index)
         :invalid(_) | :exists(_) | :dangling(_) => true
       }
@@ -169,9 +187,9 @@ pub spec fn ranks_first<K: Key + Copy + Owned>(
     :dangling(link) => is_admissible(record, existing)
       and link == record.references.first_where(each => dangles(records, existing, each))
     :duplicate(_, other) => is_faultless(records, existing, record)
-      and if duplicates is :hold_all { not has_rival_before(records, index, other) }
+      and if holds_all(records, duplicates, record) { not has_rival_before(records, index, other) }
     :depends(link, other) => is_faultless(records, existing, record)
-      and (duplicates is :keep_first or not has_rival_before(records, index, records.size))
+      and not is_ambiguous(records, duplicates, index)
       and first_with_key(records, link.target) == other
   }
 }
@@ -184,6 +202,15 @@ pub spec fn is_faultless<K: Key + Copy + Owned>(
 ) -> Bool {
   is_admissible(record, existing)
     and every reference in record.references { not dangles(records, existing, reference) }
+}
+
+// Whether a record shares a key that none may keep.
+pub spec fn is_ambiguous<K: Key + Copy + Owned>(
+  records: [Record<K>],
+  duplicates: Duplicates,
+  index: Int,
+) -> Bool {
+  has_rival_before(records, index, records.size) and holds_all(records, duplicates, records[index])
 }
 
 // Whether one of the first `count` records shares its key with the one at `index`.

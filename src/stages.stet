@@ -19,7 +19,7 @@ spec fn are_roots<K: Key + Copy + Owned>(
     if found is some(cause) {
       is_true_of_batch(records, existing, duplicates, index, cause)
         and cause is not :depends(_, _)
-        and (duplicates is :hold_all or cause is not :duplicate(_, _))
+        and (holds_all(records, duplicates, records[index]) or cause is not :duplicate(_, _))
     }
   }
 }
@@ -35,13 +35,14 @@ spec fn are_ranked<K: Key + Copy + Owned>(
     match found {
       some(cause) => ranks_first(records, existing, duplicates, index, cause)
       none => is_faultless(records, existing, records[index])
-        and (duplicates is :keep_first or not has_rival_before(records, index, records.size))
+        and not is_ambiguous(records, duplicates, index)
     }
   }
 }
 
 spec fn only_adds_duplicates<K: Key + Copy + Owned>(
   records: [Record<K>],
+  duplicates: Duplicates,
   before: [Cause<K>?],
   after: [Cause<K>?],
 ) -> Bool {
@@ -50,6 +51,7 @@ spec fn only_adds_duplicates<K: Key + Copy + Owned>(
       cause is :duplicate(key, other)
         and records[index].key == key
         and are_rivals(records, index, other)
+        and holds_all(records, duplicates, records[index])
         and not has_rival_before(records, index, other)
     }
   }

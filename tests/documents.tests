@@ -44,3 +44,20 @@ test "a part of a key that's sent again names its part link, and not a sound one
   expect checked([keyed("o1"), both], ["o1"], :keep_first).verdicts[1]
     == :held(:depends(in_order("o1"), 0))
 }
+
+test "two orders with one key are both held back, with their lines" {
+  report = checked([keyed("o1"), keyed("o1"), item("o1")], [], each(Duplicates.all))
+  expect report.verdicts
+    == [:held(:duplicate("o1", 1)), :held(:duplicate("o1", 0)), :held(:depends(in_order("o1"), 0))]
+}
+
+test "one part among the records with a key holds them all back, even if it's invalid" {
+  records = [keyed("l1"), keyed("l1"), Record { ..item("o1", "no price"), key: "l1" }]
+  expect checked(records, ["o1"], each(Duplicates.all)).verdicts
+    == [:held(:duplicate("l1", 1)), :held(:duplicate("l1", 0)), :held(:invalid("no price"))]
+}
+
+test "a shared key that a document only requires is still kept by its first record" {
+  records = [keyed("c1"), keyed("c1"), keyed("o1", [required("customer", "c1")]), item("o1")]
+  expect accepted(checked(records, [], :keep_first)) == [1, 3, 4]
+}

@@ -1,0 +1,22 @@
+part of quarantine
+
+// Tells for each group whether any of its records is in a document, as a part or as its whole.
+fn groups_in_documents<K: Key + Copy + Owned>(
+  records: [Record<K>],
+  groups: Groups<K>,
+) -> List<Bool> {
+  proved require groups.fit(records)
+  claim result.size == records.size
+  claim every key, group in groups.of_key { result[group] == touches_document(records, key) }
+
+  var in_document = List.filled(records.size, false)
+  for index, record in records {
+    for link in record.references {
+      if not link.is_part { continue }
+      in_document[groups.of_record[index]] = true
+      if groups.of_key.get(link.target) is some(whole) { in_document[whole] = true }
+    }
+  }
+
+  in_document
+}
