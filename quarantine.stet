@@ -150,11 +150,11 @@ pub fn check<K: Key + Copy + Owned>(
   }
 
   groups = Groups.of(records)
-  var causes = records.map(record => own_fault(record, existing, groups))
-  hold_all_duplicates(records, duplicates, groups, edit causes)
-  prove are_roots(records, existing, duplicates, causes)
-  var roots = List.filled_by(records.size, index => Size(index))
-  order = spread(records, existing, duplicates, groups, edit causes, edit roots)
+  var faults = records.map(record => own_fault(record, existing, groups))
+  hold_all_duplicates(records, duplicates, groups, edit faults)
+  prove are_roots(records, existing, duplicates, faults)
+  rejection = spread(records, existing, duplicates, groups, faults)
+  var causes = take rejection.causes
 
   // This comes last, so that a key isn't given to a record that then has to be held back.
   keepers = choose_keepers(records, groups, edit causes)
@@ -187,7 +187,7 @@ pub fn check<K: Key + Copy + Owned>(
       == broken_links(records, existing, duplicates, verdicts, record)
   }
 
-  Report { verdicts, roots, order }
+  Report { verdicts, roots: take rejection.roots, order: rejection.order }
 }
 
 // Finds what's wrong with a record whatever becomes of the others.

@@ -240,7 +240,7 @@ pub spec fn needs_new_key<K: Key + Copy + Owned>(
 }
 
 // The turn at which rejection reached each record, or 0 if it didn't spread to that one.
-pub spec data FallOrder { turns: List<Int> }
+pub spec data FallOrder { turns: List<Int>, last: Int }
 
 pub spec fn FallOrder.is_before(self, a: Int, b: Int) -> Bool {
   0 <= a < @turns.size and 0 <= b < @turns.size and 0 <= @turns[a] < @turns[b]

@@ -4,87 +4,80 @@ part of quarantine
 // among the references of the record at `index`.
 type Need { index: Size, position: Size }
 
-// Holds back each record that requires a key whose records are all held back, until there are no
-// more. Every record stands until it's shown that it can't, which is what lets a sound loop in.
-// Each record that falls takes the root of the one that its cause names. The order that it returns
-// is only for proofs.
+// How far rejection has spread.
+type Rejection<K: Key + Copy + Owned> {
+  causes: List<Cause<K>?>,
+  // The record at which each one's chain of causes ends.
+  roots: List<Size>,
+  // How many records of each group aren't held back.
+  standing: List<Int>,
+  // The records that rejection spreads from, in order. Each is in a group that has none standing.
+  queue: List<Size>,
+  order: ProofOnly<FallOrder>,
+}
+
+// Holds back each record that can't do without one that's held back, until there are no more. Every
+// record stands until it's shown that it can't, which is what lets a sound loop in.
 fn spread<K: Key + Copy + Owned>(
   records: [Record<K>],
   existing: Set<K>,
   duplicates: Duplicates,
   groups: Groups<K>,
-  edit causes: [Cause<K>?],
-  edit roots: [Size],
-) -> ProofOnly<FallOrder> {
-  proved require groups.fit(records), causes.size == records.size, are_chain_ends(causes, roots)
+  take faults: List<Cause<K>?>,
+) -> Rejection<K> {
+  proved require groups.fit(records), faults.size == records.size
+  proved require every fault in faults { fault is not some(:depends(_, _)) }
   claim terminates
-  claim only_adds(old causes, causes)
-  claim only_adds_dependents(
-    records,
-    existing,
-    duplicates,
-    groups.of_record,
-    old causes,
-    causes,
-    result,
-  )
-  claim has_settled(records, existing, duplicates, groups, causes)
-  claim are_chain_ends(causes, roots)
+  claim result.is_valid(groups.of_record)
+  claim only_adds_dependents(records, existing, duplicates, old faults, result.causes)
+  claim has_settled(records, existing, duplicates, groups, result.causes)
 
   needs = needs_by_group(records, existing, duplicates, groups)
-  var standing = count_standing(groups.of_record, causes)
-  var lost = Deque<Size>()
-  for group, count in standing {
-    invariant are_lost(lost.items(), groups.of_record, standing)
+  var rejection = Rejection.start(groups.of_record, faults), done = 0
 
-    if count == 0 and groups.of_record[group] == group { lost.push_back(group) }
-  }
+  // Taking the records in the order that they fell keeps the chains of causes short.
+  while done < rejection.queue.size {
+    invariant rejection.is_valid(groups.of_record)
+    invariant only_adds_dependents(records, existing, duplicates, old faults, rejection.causes)
+    invariant 0 <= done <= rejection.queue.size
+    invariant every at in 0..done { all_held(needs[rejection.queue[at]], rejection.causes) }
+    decreases rejection.work() - done
 
-  spec var order = FallOrder { turns: causes.map(_ => 0) }
-  spec var turn = 1
-
-  // Taking the groups in the order that they were lost keeps the chains of causes short.
-  while lost.pop_front() is some(group) {
-    // The counts stay exact, so a group is lost just when its last record falls.
-    invariant are_counts(groups.of_record, causes, standing, records.size)
-    invariant are_lost(lost.items(), groups.of_record, standing)
-    invariant misses_no_loss(lost.items(), none, groups.of_record, standing, needs, causes)
-    decreases lost.size + causes.count(cause => cause is none)
-
-    spec work = lost.size + causes.count(cause => cause is none)
-    for done, need in needs[group] {
-      invariant only_adds_dependents(
-        records,
-        existing,
-        duplicates,
-        groups.of_record,
-        old causes,
-        causes,
-        order,
-      )
-      invariant order.turns.size == records.size and every each in order.turns { 0 <= each < turn }
-      invariant are_counts(groups.of_record, causes, standing, records.size)
-      invariant are_lost(lost.items(), groups.of_record, standing) and standing[group] == 0
-      invariant misses_no_loss(lost.items(), group, groups.of_record, standing, needs, causes)
-      invariant all_held(needs[group][..done], causes)
-      invariant lost.size + causes.count(cause => cause is none) <= work
-      invariant are_chain_ends(causes, roots)
-
-      if causes[need.index] is not none { continue }
-      spec before = causes
-      causes[need.index] = :depends(records[need.index].references[need.position], group)
-      roots[need.index] = roots[group]
-      proof one_falls(groups.of_record, before, causes, need.index, records.size)
-      spec order = FallOrder { turns: order.turns.with_item_at(need.index, turn) }
-      spec turn += 1
-
-      own_group = groups.of_record[need.index]
-      standing[own_group] -= 1
-      if standing[own_group] == 0 { lost.push_back(own_group) }
+    fallen = rejection.queue[done]
+    for need in needs[fallen] {
+      link = records[need.index].references[need.position]
+      rejection.hold(groups.of_record, need.index, :depends(link, fallen), fallen)
     }
+
+    done += 1
   }
 
-  proof_only(order)
+  rejection
+}
+
+// Starts from the records' own faults.
+fn Rejection.start(group_of: [Size], take causes: List<Cause<K>?>) -> Rejection<K> {
+  standing = count_standing(group_of, causes)
+  var queue = List<Size>()
+  for index, group in group_of {
+    if standing[group] == 0 { queue.push(index) }
+  }
+
+  roots = List.filled_by(causes.size, index => Size(index))
+  spec order = FallOrder { turns: causes.map(_ => 0), last: 0 }
+  Rejection { causes, roots, standing, queue, order: proof_only(order) }
+}
+
+// Holds a record back for a cause that names `other`, unless it's held back already.
+fn Rejection.hold(edit self, group_of: [Size], index: Size, cause: Cause<K>, other: Size) {
+  if @causes[index] is not none { return }
+  @causes[index] = cause
+  @roots[index] = @roots[other]
+  @order = proof_only(@order.followed_by(index))
+
+  group = group_of[index]
+  @standing[group] -= 1
+  if @standing[group] == 0 { @queue.push(group) }
 }
 
 fn needs_by_group<K: Key + Copy + Owned>(

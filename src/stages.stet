@@ -57,27 +57,54 @@ spec fn only_adds_duplicates<K: Key + Copy + Owned>(
   }
 }
 
-// Whether each new cause is a true `depends`, on a group whose records all fell at earlier turns.
+// Whether the old causes stay, and each new one is true and names a record that it fell with.
 spec fn only_adds_dependents<K: Key + Copy + Owned>(
   records: [Record<K>],
   existing: Set<K>,
   duplicates: Duplicates,
-  group_of: [Size],
   before: [Cause<K>?],
   after: [Cause<K>?],
+) -> Bool {
+  only_adds(before, after) and every index, found in after {
+    if before[index] is none and found is some(cause) {
+      is_true_of_batch(records, existing, duplicates, index, cause) and named_by(cause) is not none
+    }
+  }
+}
+
+// What holds of a Rejection after each of its steps.
+spec fn Rejection.is_valid(self, group_of: [Size]) -> Bool {
+  are_counts(group_of, @causes, @standing, @causes.size)
+    and are_chain_ends(@causes, @roots)
+    and fell_in_order(group_of, @causes, @order)
+    and is_queue(group_of, @standing, @queue)
+}
+
+// The most turns that there can be in the queue.
+spec fn Rejection.work(self) -> Int { @queue.size + @causes.count(cause => cause is none) }
+
+spec fn FallOrder.followed_by(self, index: Int) -> FallOrder {
+  require 0 <= index < @turns.size
+
+  FallOrder { turns: @turns.with_item_at(index, @last + 1), last: @last + 1 }
+}
+
+// Whether each record fell after the one that its cause names, and all others with that one's key.
+spec fn fell_in_order<K: Key + Copy + Owned>(
+  group_of: [Size],
+  causes: [Cause<K>?],
   order: FallOrder,
 ) -> Bool {
-  before.size == records.size
-    and after.size == records.size
-    and group_of.size == records.size
-    and every index, found in after {
-      if before[index] is none and found is some(cause) {
-        is_true_of_batch(records, existing, duplicates, index, cause)
-          and cause is :depends(_, group)
-          and group_of[group] == group
-          and every other in 0..records.size {
-            if group_of[other] == group {
-              after[other] is not none and order.is_before(other, index)
+  group_of.size == causes.size
+    and order.turns.size == causes.size
+    and (every turn in order.turns { 0 <= turn <= order.last })
+    and every index, found in causes {
+      if found is some(cause) and named_by(cause) is some(named) {
+        named < causes.size
+          and (if cause is :depends(_, _) { group_of[named] == named })
+          and every other in 0..causes.size {
+            if group_of[other] == group_of[named] {
+              causes[other] is not none and order.is_before(other, index)
             }
           }
       }
@@ -203,28 +230,13 @@ proof fn one_falls<K: Key + Copy + Owned>(
   if count > 0 { one_falls(group_of, before, after, fallen, count - 1) }
 }
 
-// Whether each of these is a group with no record left standing.
-spec fn are_lost(lost: [Size], group_of: [Size], standing: [Int]) -> Bool {
-  group_of.size == standing.size and every group in lost {
-    group < standing.size and group_of[group] == group and standing[group] == 0
-  }
-}
-
-// Whether each group with no record left standing is queued, is in hand or has been dealt with.
-spec fn misses_no_loss<K: Key + Copy + Owned>(
-  queued: [Size],
-  in_hand: Size?,
-  group_of: [Size],
-  standing: [Int],
-  needs: [List<Need>],
-  causes: [Cause<K>?],
-) -> Bool {
+// Whether the queue has each group with no record left standing, and only records of such groups.
+spec fn is_queue(group_of: [Size], standing: [Int], queue: [Size]) -> Bool {
   group_of.size == standing.size
-    and needs.size == standing.size
+    and (every index, group in group_of { group <= index })
+    and (every index in queue { index < standing.size and standing[group_of[index]] == 0 })
     and every group in 0..standing.size {
-      if group_of[group] == group and standing[group] == 0 {
-        queued.has(group) or in_hand == group or all_held(needs[group], causes)
-      }
+      if group_of[group] == group and standing[group] == 0 { queue.has(group) }
     }
 }
 
