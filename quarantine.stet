@@ -204,7 +204,7 @@ fn own_fault<K: Key + Copy + Owned>(
         and link == record.references.first_where(
           each => needs_new_key(each, existing) and not groups.of_key.has(each.target)
         )
-      :duplicate(_, _) | :depends(_, _) => false
+      :duplicate(_, _) | :depends(_, _) | :includes(_, _) => false
     }
   }
 

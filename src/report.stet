@@ -9,7 +9,7 @@ pub type Report<K: Key + Copy + Owned> {
 }
   // A chain of causes never leads to an accepted record, or round in a circle.
   claim every index, verdict in @verdicts {
-    if verdict is :held(:depends(_, other)) {
+    if named_in(verdict) is some(other) {
       other < @verdicts.size and @verdicts[other] is :held(_) and @order.is_before(other, index)
     }
   }
@@ -17,8 +17,8 @@ pub type Report<K: Key + Copy + Owned> {
   // The records along a chain have the same root, which is the last of them.
   claim @roots.size == @verdicts.size and every index, root in @roots {
     root < @verdicts.size
-      and @verdicts[root] is not :held(:depends(_, _))
-      and if @verdicts[index] is :held(:depends(_, other)) {
+      and named_in(@verdicts[root]) is none
+      and if named_in(@verdicts[index]) is some(other) {
         root == @roots[other]
       } else {
         root == index
@@ -45,12 +45,14 @@ pub type Cause<K: Key + Copy + Owned> =
   // It requires or is part of a key whose records are all held back. The first of them is at the
   // index `other`.
   | depends(reference: Reference<K>, other: Size)
+  // It has the key, and the record at the index `part` is part of it and is held back.
+  | includes(key: K, part: Size)
 
 // One link in a chain of causes: why the record at `index` is held back.
 pub data Step<K: Key + Copy + Owned> { index: Size, cause: Cause<K> }
 
-// Traces why a record is held back. The first step is about that record, each `depends` is followed
-// by a step about the record that it names, and the last has the root cause. It's empty if the
+// Traces why a record is held back. The first step is about that record, each later one is about
+// the record that the one before fell with, and the last has the root cause. It's empty if the
 // record is accepted. Chains aren't stored, as together they can be far larger than the batch.
 pub fn Report.chain(self, index: Size) -> List<Step<K>> {
   require index < @verdicts.size
@@ -67,8 +69,10 @@ pub fn Report.chain(self, index: Size) -> List<Step<K>> {
     decreases @turn_of(at)
 
     steps.push(Step { index: at, cause })
-    :depends(_, other) = cause else break
-    at = other
+    match cause {
+      :depends(_, other) | :includes(_, other) => at = other
+      :invalid(_) | :exists(_) | :duplicate(_, _) | :dangling(_) => break
+    }
   }
 
   steps
@@ -88,9 +92,17 @@ pub fn Report.explain<K: Key + Copy + Owned + Shown>(
 
   var sentence = name(index), at = index
   for _ in 0..max_links {
-    :held(:depends(link, other)) = @verdicts[at] else break
-    sentence.add(" requires {name(other)} as its {link.field}, which")
-    at = other
+    match @verdicts[at] {
+      :held(:depends(link, other)) => {
+        sentence.add(" requires {name(other)} as its {link.field}, which")
+        at = other
+      }
+      :held(:includes(_, other)) => {
+        sentence.add(" includes {name(other)}, which")
+        at = other
+      }
+      else => break
+    }
   }
 
   root = @roots[index]
@@ -102,7 +114,7 @@ pub fn Report.explain<K: Key + Copy + Owned + Shown>(
     :held(:duplicate(key, other)) => " has the key {key_text(key)}, as {name(other)} does"
     :held(:dangling(link)) =>
       " requires {key_text(link.target)} as its {link.field}, which doesn't exist"
-    :held(:depends(_, _)) => panic("a root doesn't depend on another record")
+    :held(:depends(_, _) | :includes(_, _)) => panic("a root doesn't fall with another record")
   })
 
   on_one_line(sentence)

@@ -73,6 +73,31 @@ pub spec fn are_rivals<K: Key + Copy + Owned>(records: [Record<K>], a: Int, b: I
     and records[a].key == records[b].key
 }
 
+pub spec fn is_part_of<K: Key + Copy + Owned>(record: Record<K>, key: K) -> Bool {
+  any link in record.references { link.is_part and link.target == key }
+}
+
+// Whether each part is chosen just if the records that have its key, or are part of it, are too.
+pub spec fn splits_no_document<K: Key + Copy + Owned>(
+  records: [Record<K>],
+  chosen: [Bool],
+) -> Bool {
+  chosen.size == records.size and every index, record in records {
+    every link in record.references {
+      every other in 0..records.size {
+        if link.is_part and is_in_document(records[other], link.target) {
+          chosen[index] == chosen[other]
+        }
+      }
+    }
+  }
+}
+
+// Whether a record has the key, or is part of it.
+pub spec fn is_in_document<K: Key + Copy + Owned>(record: Record<K>, key: K) -> Bool {
+  record.key == key or is_part_of(record, key)
+}
+
 // Whether a record is part of the key, or one that has the key is part of anything.
 pub spec fn touches_document<K: Key + Copy + Owned>(records: [Record<K>], key: K) -> Bool {
   any record in records {
@@ -96,7 +121,7 @@ pub spec fn is_consistent<K: Key + Copy + Owned>(
   duplicates: Duplicates,
   chosen: [Bool],
 ) -> Bool {
-  chosen.size == records.size and every index, record in records {
+  splits_no_document(records, chosen) and every index, record in records {
     if chosen[index] {
       is_admissible(record, existing)
         and (every other in 0..records.size {
@@ -141,6 +166,7 @@ pub spec fn Report.is_justified(
         :duplicate(_, other) => holds_all(records, duplicates, records[index])
           or (other < index and @verdicts[other] is :accepted(_))
         :depends(link, _) => @all_fell_before(records, link.target, index)
+        :includes(_, other) => @verdicts[other] is :held(_) and @order.is_before(other, index)
         :invalid(_) | :exists(_) | :dangling(_) => true
       }
     }
@@ -167,6 +193,8 @@ pub spec fn is_true_of_batch<K: Key + Copy + Owned>(
       and (link.is_part or not exists_undisputed(records, existing, duplicates, link.target))
       and other < records.size
       and records[other].key == link.target
+    :includes(key, other) =>
+      record.key == key and other < records.size and is_part_of(records[other], key)
   }
 }
 
@@ -191,6 +219,8 @@ pub spec fn ranks_first<K: Key + Copy + Owned>(
     :depends(link, other) => is_faultless(records, existing, record)
       and not is_ambiguous(records, duplicates, index)
       and first_with_key(records, link.target) == other
+    :includes(_, _) =>
+      is_faultless(records, existing, record) and not is_ambiguous(records, duplicates, index)
   }
 }
 
@@ -271,8 +301,16 @@ pub spec fn Report.is_trail(self, steps: [Step<K>], from: Size, next: Size?) -> 
     and named_by(steps[steps.size - 1].cause) == next
 }
 
+// The record that a chain goes on to from this cause, or none if the cause is a root.
 spec fn named_by<K: Key + Copy + Owned>(cause: Cause<K>) -> Size? {
-  if cause is :depends(_, other) { other } else { none }
+  match cause {
+    :depends(_, other) | :includes(_, other) => other
+    :invalid(_) | :exists(_) | :duplicate(_, _) | :dangling(_) => none
+  }
+}
+
+spec fn named_in<K: Key + Copy + Owned>(verdict: Verdict<K>) -> Size? {
+  if verdict is :held(cause) { named_by(cause) } else { none }
 }
 
 // Whether each of these is a row that's held back, as it was supplied, and none is listed twice.

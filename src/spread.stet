@@ -26,7 +26,10 @@ fn spread<K: Key + Copy + Owned>(
   take faults: List<Cause<K>?>,
 ) -> Rejection<K> {
   proved require groups.fit(records), faults.size == records.size
-  proved require every fault in faults { fault is not some(:depends(_, _)) }
+  proved require every fault in faults {
+    if fault is some(cause) { named_by(cause) is none }
+  }
+
   claim terminates
   claim result.is_valid(groups.of_record)
   claim only_adds_dependents(records, existing, duplicates, old faults, result.causes)
@@ -47,6 +50,12 @@ fn spread<K: Key + Copy + Owned>(
     for need in needs[fallen] {
       link = records[need.index].references[need.position]
       rejection.hold(groups.of_record, need.index, :depends(link, fallen), fallen)
+    }
+
+    for link in records[fallen].references {
+      if link.is_part and groups.of_key.get(link.target) is some(whole) {
+        rejection.hold(groups.of_record, whole, :includes(link.target, fallen), fallen)
+      }
     }
 
     done += 1

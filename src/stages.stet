@@ -18,7 +18,7 @@ spec fn are_roots<K: Key + Copy + Owned>(
   every index, found in causes {
     if found is some(cause) {
       is_true_of_batch(records, existing, duplicates, index, cause)
-        and cause is not :depends(_, _)
+        and named_by(cause) is none
         and (holds_all(records, duplicates, records[index]) or cause is not :duplicate(_, _))
     }
   }
@@ -114,13 +114,13 @@ spec fn fell_in_order<K: Key + Copy + Owned>(
 // Whether each root is the record at which that one's chain of causes ends.
 spec fn are_chain_ends<K: Key + Copy + Owned>(causes: [Cause<K>?], roots: [Size]) -> Bool {
   roots.size == causes.size and every index, root in roots {
-    if causes[index] is some(:depends(_, other)) {
+    if causes[index] is some(own) and named_by(own) is some(other) {
       other < causes.size
         and causes[other] is not none
         and root == roots[other]
         and root < causes.size
         and causes[root] is some(cause)
-        and cause is not :depends(_, _)
+        and named_by(cause) is none
     } else {
       root == index
     }
