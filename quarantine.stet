@@ -79,6 +79,18 @@ pub fn check<K: Key + Copy + Owned>(
     }
   }
 
+  // The records of a document are all accepted or all held back.
+  claim splits_no_document(records, result.verdicts.map(verdict => verdict is :accepted(_)))
+
+  // No part is added to an existing record that the batch sends again.
+  claim every index, record in records {
+    every link in record.references {
+      if link.is_part and is_new_and_existing(records, existing, link.target) {
+        result.verdicts[index] is :held(_)
+      }
+    }
+  }
+
   // A reference of an accepted record resolves unless it's cleared.
   claim every index, record in records {
     if result.verdicts[index] is :accepted(cleared) {
@@ -204,7 +216,7 @@ fn own_fault<K: Key + Copy + Owned>(
         and link == record.references.first_where(
           each => needs_new_key(each, existing) and not groups.of_key.has(each.target)
         )
-      :duplicate(_, _) | :depends(_, _) | :includes(_, _) => false
+      :duplicate(_, _) | :depends(_, _) | :includes(_, _) | :goes_with(_, _) => false
     }
   }
 

@@ -20,3 +20,20 @@ fn groups_in_documents<K: Key + Copy + Owned>(
 
   in_document
 }
+
+// Lists the parts of each key that no record of the batch has, in the batch's order.
+fn loose_parts<K: Key + Copy + Owned>(
+  records: [Record<K>],
+  groups: Groups<K>,
+) -> Map<K, List<Size>> {
+  var loose = Map<K, List<Size>>()
+  for index, record in records {
+    for link in record.references {
+      if link.is_part and not groups.of_key.has(link.target) {
+        loose.get_or_insert(link.target, []).push(index)
+      }
+    }
+  }
+
+  loose
+}

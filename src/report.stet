@@ -47,6 +47,9 @@ pub type Cause<K: Key + Copy + Owned> =
   | depends(reference: Reference<K>, other: Size)
   // It has the key, and the record at the index `part` is part of it and is held back.
   | includes(key: K, part: Size)
+  // It's part of a key that no record of the batch has. So is the one at `other`, which is held
+  // back.
+  | goes_with(key: K, other: Size)
 
 // One link in a chain of causes: why the record at `index` is held back.
 pub data Step<K: Key + Copy + Owned> { index: Size, cause: Cause<K> }
@@ -70,7 +73,7 @@ pub fn Report.chain(self, index: Size) -> List<Step<K>> {
 
     steps.push(Step { index: at, cause })
     match cause {
-      :depends(_, other) | :includes(_, other) => at = other
+      :depends(_, other) | :includes(_, other) | :goes_with(_, other) => at = other
       :invalid(_) | :exists(_) | :duplicate(_, _) | :dangling(_) => break
     }
   }
@@ -101,6 +104,10 @@ pub fn Report.explain<K: Key + Copy + Owned + Shown>(
         sentence.add(" includes {name(other)}, which")
         at = other
       }
+      :held(:goes_with(_, other)) => {
+        sentence.add(" goes with {name(other)}, which")
+        at = other
+      }
       else => break
     }
   }
@@ -114,7 +121,8 @@ pub fn Report.explain<K: Key + Copy + Owned + Shown>(
     :held(:duplicate(key, other)) => " has the key {key_text(key)}, as {name(other)} does"
     :held(:dangling(link)) =>
       " requires {key_text(link.target)} as its {link.field}, which doesn't exist"
-    :held(:depends(_, _) | :includes(_, _)) => panic("a root doesn't fall with another record")
+    :held(:depends(_, _) | :includes(_, _) | :goes_with(_, _)) =>
+      panic("a root doesn't fall with another record")
   })
 
   on_one_line(sentence)

@@ -166,7 +166,8 @@ pub spec fn Report.is_justified(
         :duplicate(_, other) => holds_all(records, duplicates, records[index])
           or (other < index and @verdicts[other] is :accepted(_))
         :depends(link, _) => @all_fell_before(records, link.target, index)
-        :includes(_, other) => @verdicts[other] is :held(_) and @order.is_before(other, index)
+        :includes(_, other) | :goes_with(_, other) =>
+          @verdicts[other] is :held(_) and @order.is_before(other, index)
         :invalid(_) | :exists(_) | :dangling(_) => true
       }
     }
@@ -195,6 +196,10 @@ pub spec fn is_true_of_batch<K: Key + Copy + Owned>(
       and records[other].key == link.target
     :includes(key, other) =>
       record.key == key and other < records.size and is_part_of(records[other], key)
+    :goes_with(key, other) => is_part_of(record, key)
+      and other < records.size
+      and is_part_of(records[other], key)
+      and every each in records { each.key != key }
   }
 }
 
@@ -219,7 +224,7 @@ pub spec fn ranks_first<K: Key + Copy + Owned>(
     :depends(link, other) => is_faultless(records, existing, record)
       and not is_ambiguous(records, duplicates, index)
       and first_with_key(records, link.target) == other
-    :includes(_, _) =>
+    :includes(_, _) | :goes_with(_, _) =>
       is_faultless(records, existing, record) and not is_ambiguous(records, duplicates, index)
   }
 }
@@ -304,7 +309,7 @@ pub spec fn Report.is_trail(self, steps: [Step<K>], from: Size, next: Size?) -> 
 // The record that a chain goes on to from this cause, or none if the cause is a root.
 spec fn named_by<K: Key + Copy + Owned>(cause: Cause<K>) -> Size? {
   match cause {
-    :depends(_, other) | :includes(_, other) => other
+    :depends(_, other) | :includes(_, other) | :goes_with(_, other) => other
     :invalid(_) | :exists(_) | :duplicate(_, _) | :dangling(_) => none
   }
 }

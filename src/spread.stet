@@ -36,6 +36,7 @@ fn spread<K: Key + Copy + Owned>(
   claim has_settled(records, existing, duplicates, groups, result.causes)
 
   needs = needs_by_group(records, existing, duplicates, groups)
+  var loose = loose_parts(records, groups)
   var rejection = Rejection.start(groups.of_record, faults), done = 0
 
   // Taking the records in the order that they fell keeps the chains of causes short.
@@ -53,8 +54,8 @@ fn spread<K: Key + Copy + Owned>(
     }
 
     for link in records[fallen].references {
-      if link.is_part and groups.of_key.get(link.target) is some(whole) {
-        rejection.hold(groups.of_record, whole, :includes(link.target, fallen), fallen)
+      if link.is_part {
+        rejection.hold_document(groups, edit loose, link.target, fallen)
       }
     }
 
@@ -75,6 +76,25 @@ fn Rejection.start(group_of: [Size], take causes: List<Cause<K>?>) -> Rejection<
   roots = List.filled_by(causes.size, index => Size(index))
   spec order = FallOrder { turns: causes.map(_ => 0), last: 0 }
   Rejection { causes, roots, standing, queue, order: proof_only(order) }
+}
+
+// Spreads from a `fallen` part of the key to its whole, or if it has none, to its other parts.
+// Those are taken out of `loose`, so that a document is only gone through once, however many parts
+// fall.
+fn Rejection.hold_document(
+  edit self,
+  groups: Groups<K>,
+  edit loose: Map<K, List<Size>>,
+  key: K,
+  fallen: Size,
+) {
+  if groups.of_key.get(key) is some(whole) {
+    @hold(groups.of_record, whole, :includes(key, fallen), fallen)
+  } else if loose.swap_remove(key) is some(parts) {
+    for index in parts {
+      @hold(groups.of_record, index, :goes_with(key, fallen), fallen)
+    }
+  }
 }
 
 // Holds a record back for a cause that names `other`, unless it's held back already.

@@ -155,3 +155,27 @@ test "a whole names its first faulty part, even if a later one's key came earlie
   records = [keyed("l1"), keyed("o1"), item("o1", "no price"), keyed("l1", [in_order("o1")])]
   expect checked(records, [], each(Duplicates.all)).verdicts[1] == :held(:includes("o1", 2))
 }
+
+test "the new parts of an existing key stand or fall together, and other links to it stay sound" {
+  records = [
+    item("o1"),
+    item("o1", "no price"),
+    item("o1", "no product"),
+    item("o2"),
+    keyed("i1", [required("order", "o1")]),
+  ]
+
+  report = checked(records, ["o1", "o2"], each(Duplicates.all))
+  expect accepted(report) == [4, 5]
+  expect report.verdicts[0] == :held(:goes_with("o1", 1))
+  expect report.explain(0, line) == "line 1 goes with line 2, which is invalid: no price"
+  expect report.explain(2, line) == "line 3 is invalid: no product"
+}
+
+test "going with another part counts as a link when an explanation skips to its root" {
+  bridge = Record<Text> { key: none, references: [in_order("o1"), in_order("o2")] }
+  report = checked([item("o1"), bridge, item("o2", "bad")], ["o1", "o2"], each(Duplicates.all))
+  expect report.chain(0).map(step => step.index) == [0, 1, 2]
+  expect report.explain(0, line, max_links: 1)
+    == "line 1 goes with line 2, which ultimately requires line 3, which is invalid: bad"
+}

@@ -62,7 +62,7 @@ fn Batch.is_true(self, accepted: [Int], step: Step<Int>) -> Bool {
     :dangling(link) => @is_unmet(accepted, record, link) and @with_key(link.target).is_empty()
     :depends(link, other) =>
       @is_unmet(accepted, record, link) and @with_key(link.target).first() == other
-    :includes(_, _) => false  // These batches have no parts.
+    :includes(_, _) | :goes_with(_, _) => false  // These batches have no parts.
   }
 }
 
