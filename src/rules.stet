@@ -375,8 +375,8 @@ pub spec fn are_fit<K: Key + Copy + Owned>(
   }
 }
 
-// Whether the record at `index` may be imported as `after`. It has to keep its key and its sound
-// links, be valid, and have no link that leads nowhere.
+// Whether the record at `index` may be imported as `after`. It has to keep its key, its documents
+// and its sound links, be valid, and have no link that leads nowhere.
 pub spec fn is_fit<K: Key + Copy + Owned>(
   records: [Record<K>],
   existing: Set<K>,
@@ -388,6 +388,7 @@ pub spec fn is_fit<K: Key + Copy + Owned>(
   0 <= index < records.size
     and after.key == records[index].key
     and after.problem is none
+    and has_same_documents(records[index], after)
     and (every link in after.references {
       resolves(records, existing, duplicates, verdicts, link.target)
     })
@@ -396,6 +397,22 @@ pub spec fn is_fit<K: Key + Copy + Owned>(
         copies_of(records[index].references, link) <= copies_of(after.references, link)
       }
     }
+}
+
+// Whether two records are part of the same keys.
+pub spec fn has_same_documents<K: Key + Copy + Owned>(a: Record<K>, b: Record<K>) -> Bool {
+  (every link in a.references {
+    if link.is_part { is_part_of(b, link.target) }
+  })
+    and every link in b.references {
+      if link.is_part { is_part_of(a, link.target) }
+    }
+}
+
+// Whether one of two records is part of a key that the other has, or is part of too.
+pub spec fn share_a_document<K: Key + Copy + Owned>(a: Record<K>, b: Record<K>) -> Bool {
+  (any link in a.references { link.is_part and is_in_document(b, link.target) })
+    or any link in b.references { link.is_part and is_in_document(a, link.target) }
 }
 
 // How many of the references have this link's field and target.

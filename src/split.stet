@@ -21,6 +21,8 @@ pub type ClearFault =
   | left_dangling(field: Text)
   // It took out a link that leads to an accepted or an existing record.
   | dropped_sound_link(field: Text)
+  // It changed which keys the row is part of.
+  | changed_part_of(field: Text)
 
 BadClear is Shown {
   fn text(self) -> Text {
@@ -31,6 +33,7 @@ BadClear is Shown {
       :made_invalid(problem) => "is invalid: {problem}"
       :left_dangling(field) => "still has a dangling {field}"
       :dropped_sound_link(field) => "has also lost a sound {field}"
+      :changed_part_of(field) => "has changed what it's part of, in its {field}"
     }
 
     on_one_line("after its links were cleared, the row at index {@index} {outcome}")
@@ -67,7 +70,8 @@ pub fn split<Row: Owned, K: Key + Copy + Owned>(
     are_accepted_rows(old rows, result.report.verdicts, result.accepted)
   }
 
-  // Whatever `clear` does, an accepted row keeps its key and its sound links, and none dangles.
+  // Whatever `clear` does, an accepted row keeps its key, its documents and its sound links, and
+  // none dangles.
   claim if succeeds {
     are_fit(
       (old rows).map(describe),
@@ -85,6 +89,13 @@ pub fn split<Row: Owned, K: Key + Copy + Owned>(
       every link in record.references {
         not is_new_and_existing((old rows).map(describe), existing, link.target)
       }
+    }
+  }
+
+  // Even after clearing, no document has both a row that's accepted and one that's held back.
+  claim if succeeds {
+    every record in result.accepted.map(describe) {
+      every each in result.held { not share_a_document(record, describe(each.row)) }
     }
   }
 
@@ -184,6 +195,7 @@ fn clear_fault<K: Key + Copy + Owned>(
   claim (result is none)
     == (after.key == before.key
       and after.problem is none
+      and has_same_documents(before, after)
       and (every link in after.references { is_sound(link, existing, disputed, imported) })
       and every link in before.references {
         if is_sound(link, existing, disputed, imported) {
@@ -193,6 +205,10 @@ fn clear_fault<K: Key + Copy + Owned>(
 
   if after.key != before.key { return :changed_key }
   if after.problem is some(problem) { return :made_invalid(problem) }
+  if (unmatched_part(after, before) else unmatched_part(before, after)) is some(link) {
+    return :changed_part_of(link.field)
+  }
+
   for reference in after.references {
     if not is_sound(reference, existing, disputed, imported) {
       return :left_dangling(reference.field)
@@ -202,6 +218,22 @@ fn clear_fault<K: Key + Copy + Owned>(
   if keeps_the_rest(before.references, cleared, after.references) { return none }
   link = try dropped_link(before.references, after.references, existing, disputed, imported)
   :dropped_sound_link(link.field)
+}
+
+// Finds the first link that makes `record` part of a key that `other` isn't part of.
+fn unmatched_part<K: Key + Copy + Owned>(record: Record<K>, other: Record<K>) -> Reference<K>? {
+  claim (result is none) == every link in record.references {
+    if link.is_part { is_part_of(other, link.target) }
+  }
+
+  if not record.references.any(link => link.is_part) { return none }
+
+  var keys = Set<K>()
+  for link in other.references {
+    if link.is_part { keys.add(link.target) }
+  }
+
+  record.references.first_where(link => link.is_part and not keys.has(link.target))
 }
 
 fn is_sound<K: Key + Copy + Owned>(

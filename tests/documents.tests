@@ -1,5 +1,7 @@
 // A document is the batch's parts of a key, and any of its records that have that key.
-import quarantine { Cleared, Duplicates, Record, Reference, Report, optional, part_of, required }
+import quarantine {
+  BadClear, Cleared, Duplicates, Record, Reference, Report, optional, part_of, required,
+}
 
 fn line(index: Size) -> Text { "line {index + 1}" }
 
@@ -178,4 +180,52 @@ test "going with another part counts as a link when an explanation skips to its 
   expect report.chain(0).map(step => step.index) == [0, 1, 2]
   expect report.explain(0, line, max_links: 1)
     == "line 1 goes with line 2, which ultimately requires line 3, which is invalid: bad"
+}
+
+fn gift() -> Reference<Text> { optional("gift", "g1") }
+
+// Splits two lines of o1. The first has a gift to clear, and `clear` leaves it with these links.
+fn cleared_to(links: [Reference<Text>], duplicates: Duplicates) -> List<Record<Text>> {
+  rows = [Record { key: none, references: [in_order("o1"), gift()] }, item("o1")]
+  parts = quarantine.split(
+    rows,
+    Set<Text>.of(["o1", "o2"]),
+    row => row,
+    (edit row, _) => { row.references = links },
+    duplicates,
+  )
+
+  parts.accepted
+}
+
+test "clearing a part's optional link leaves its document whole" {
+  expect cleared_to([in_order("o1")], each(Duplicates.all)) == [item("o1"), item("o1")]
+}
+
+test "a clear that takes a row out of its document, or moves it to another, is refused" {
+  links: List<Reference<Text>> = each(
+    [required("order", "o1")],
+    [optional("order", "o1")],
+    [required("order", "o1"), gift()],
+    [in_order("o2")],
+    [],
+  )
+
+  expect cleared_to(links, each(Duplicates.all)) fails BadClear {
+    index: 0,
+    fault: :changed_part_of("order"),
+  }
+}
+
+test "a clear that puts a row into another document is refused" {
+  order: Reference<Text> = each(in_order("o1"), required("order", "o1"))
+  expect cleared_to(
+    [order, part_of("bundle", each("o2", "nowhere"))],
+    each(Duplicates.all),
+  ) fails BadClear { index: 0, fault: :changed_part_of("bundle") }
+}
+
+test "a clear may add a link to a key that the row is already part of" {
+  links: List<Reference<Text>> = [part_of("bundle", "o1"), in_order("o1")]
+  expect cleared_to(links, each(Duplicates.all))[0].references == links
 }

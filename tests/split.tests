@@ -119,6 +119,7 @@ test "a refusal says which row and why" {
     (:made_invalid("not born"), "is invalid: not born"),
     (:left_dangling("friend"), "still has a dangling friend"),
     (:dropped_sound_link("boss"), "has also lost a sound boss"),
+    (:changed_part_of("team"), "has changed what it's part of, in its team"),
   )
 
   expect "{BadClear { index: 1, fault }}"

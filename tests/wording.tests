@@ -126,7 +126,12 @@ fn expect_written_exactly(text: Text) {
       key => "line 1 requires {key} as its boss, which doesn't exist"
     )
 
-  faults: List<ClearFault> = [:made_invalid(text), :left_dangling(text), :dropped_sound_link(text)]
+  faults: List<ClearFault> = [
+    :made_invalid(text),
+    :left_dangling(text),
+    :dropped_sound_link(text),
+    :changed_part_of(text),
+  ]
   for fault in faults { expect "{BadClear { index: 1, fault }}".ends_with(" {word}") }
 }
 
