@@ -18,6 +18,24 @@ fn Batch.resolves(self, chosen: [Int], key: Int) -> Bool {
   @existing.has(key) or chosen.any(index => @records[index].key == key)
 }
 
+fn Batch.parts_of(self, key: Int) -> List<Int> {
+  List
+    .filled_by(@records.size, index => index)
+    .filter(index => @records[index].references.any(link => link.is_part and link.target == key))
+}
+
+// Each key that a part names has a document: its parts, and the records with that key.
+fn Batch.documents(self) -> List<List<Int>> {
+  links = @records.flat_map(record => record.references.filter(link => link.is_part))
+  links.map(link => @parts_of(link.target) + @with_key(link.target))
+}
+
+// Whether the records with this key are all held back if there are several.
+fn Batch.holds_all(self, key: Int) -> Bool {
+  @duplicates is :hold_all
+    or @documents().any(document => document.any(index => @records[index].key == key))
+}
+
 // Whether the chosen records could be imported, once their optional links were cleared.
 fn Batch.is_consistent(self, chosen: [Int]) -> Bool {
   for index in chosen {
@@ -30,10 +48,13 @@ fn Batch.is_consistent(self, chosen: [Int]) -> Bool {
     key = record.key else continue
     rivals = @with_key(key).filter(other => other != index)
     if @existing.has(key) or rivals.any(other => chosen.has(other)) { return false }
-    if @duplicates is :hold_all and not rivals.is_empty() { return false }
+    if not rivals.is_empty() and @holds_all(key) { return false }
   }
 
-  true
+  @documents().all(
+    document => document.count(index => chosen.has(index)) == 0
+      or document.all(index => chosen.has(index))
+  )
 }
 
 // The largest consistent import. Of several, it's the one with the earliest records.
@@ -58,16 +79,21 @@ fn Batch.is_true(self, accepted: [Int], step: Step<Int>) -> Bool {
     :duplicate(key, other) => record.key == key
       and other != step.index
       and @records[other].key == key
-      and (@duplicates is :hold_all or accepted.has(other))
+      and (@holds_all(key) or accepted.has(other))
     :dangling(link) => @is_unmet(accepted, record, link) and @with_key(link.target).is_empty()
     :depends(link, other) =>
       @is_unmet(accepted, record, link) and @with_key(link.target).first() == other
-    :includes(_, _) | :goes_with(_, _) => false  // These batches have no parts.
+    :includes(key, other) => record.key == key and @parts_of(key).has(other)
+    :goes_with(key, other) =>
+      @with_key(key).is_empty() and @parts_of(key).has(step.index) and @parts_of(key).has(other)
   }
 }
 
 fn Batch.is_unmet(self, accepted: [Int], record: Record<Int>, link: Reference<Int>) -> Bool {
-  record.references.has(link) and link.is_required and not @resolves(accepted, link.target)
+  lacks_whole = link.is_part and @with_key(link.target).any(index => not accepted.has(index))
+  record.references.has(link)
+    and link.is_required
+    and (lacks_whole or not @resolves(accepted, link.target))
 }
 
 // The first fault that a record has whatever becomes of the others.
@@ -81,33 +107,60 @@ fn Batch.own_fault(self, index: Int) -> Cause<Int>? {
     }
   }
 
-  if @duplicates is :keep_first { return none }
   key = try record.key
+  if not @holds_all(key) { return none }
   :duplicate(key, try @with_key(key).first_where(other => other != index))
 }
 
-// Adds the new or disputed keys whose records are all held back, in their first records' order.
-fn Batch.note_lost_keys(self, causes: [Cause<Int>?], edit lost: List<Int>) {
-  for record in @records {
-    if record.key is some(key) and (not @existing.has(key) or @is_disputed(key)) {
-      if @with_key(key).all(index => causes[index] is not none) { lost.push_unique(key) }
+// What rejection spreads from: a key whose records are all held back, or a part that's held back.
+type Loss = key(Int) | part(Int)
+
+// Adds the losses that aren't listed yet, in the order of their first records.
+fn Batch.note_losses(self, causes: [Cause<Int>?], edit losses: List<Loss>) {
+  for index, record in @records {
+    if causes[index] is none { continue }
+    if record.key is some(key) and @with_key(key).all(each => causes[each] is not none) {
+      losses.push_unique(:key(key))
+    }
+
+    if record.references.any(link => link.is_part) { losses.push_unique(:part(index)) }
+  }
+}
+
+// The records that can't stand a loss, each with its cause, in the order that they're reached.
+fn Batch.reached_by(self, loss: Loss) -> List<Step<Int>> {
+  var steps = List<Step<Int>>()
+  match loss {
+    :key(key) => for index, record in @records {
+      for link in record.references {
+        if link.target == key and (link.is_part or (link.is_required and not @resolves([], key))) {
+          steps.push(Step { index, cause: :depends(link, @with_key(key)[0]) })
+        }
+      }
+    }
+    :part(fallen) => for link in @records[fallen].references.filter(link => link.is_part) {
+      key = link.target
+      steps += if @with_key(key).is_empty() {
+        @parts_of(key).map(index => Step { index, cause: :goes_with(key, fallen) })
+      } else {
+        @with_key(key).map(index => Step { index, cause: :includes(key, fallen) })
+      }
     }
   }
+
+  steps
 }
 
 // The one cause that each record should be given, or none if it's accepted.
 fn Batch.causes(self) -> List<Cause<Int>?> {
   var causes = List.filled_by(@records.size, index => @own_fault(index))
-  var lost = List<Int>(), done = 0
-  @note_lost_keys(causes, edit lost)
-  while done < lost.size {
-    key = lost[done]
-    for index, record in @records {
-      if causes[index] is not none { continue }
-      link =
-        record.references.first_where(link => link.is_required and link.target == key) else continue
-      causes[index] = :depends(link, @with_key(key)[0])
-      @note_lost_keys(causes, edit lost)
+  var losses = List<Loss>(), done = 0
+  @note_losses(causes, edit losses)
+  while done < losses.size {
+    for step in @reached_by(losses[done]) {
+      if causes[step.index] is not none { continue }
+      causes[step.index] = step.cause
+      @note_losses(causes, edit losses)
     }
 
     done += 1
@@ -132,7 +185,10 @@ fn expect_true_chain(batch: Batch, accepted: [Int], report: Report<Int>, index: 
   for step in report.chain(index) {
     expect next == step.index and report.verdicts[step.index] == :held(step.cause)
     expect batch.is_true(accepted, step)
-    next = if step.cause is :depends(_, other) { other } else { none }
+    next = match step.cause {
+      :depends(_, other) | :includes(_, other) | :goes_with(_, other) => other
+      :invalid(_) | :exists(_) | :duplicate(_, _) | :dangling(_) => none
+    }
   }
 
   expect next is none
@@ -158,6 +214,7 @@ fn tiny_records() -> List<Record<Int>> {
   for target in 0..2 {
     links.push([quarantine.required("link", target)])
     links.push([quarantine.optional("link", target)])
+    links.push([quarantine.part_of("link", target)])
   }
 
   for key in [none, some(0), some(1)] {
@@ -212,6 +269,28 @@ test "random batches come out as specified" (seed: u32, duplicates: Duplicates) 
   for _ in 0..10 { expect_as_specified(random_batch(edit rng, duplicates)) }
 }
 
+// Turns about half of the required references into parts, and adds keys that only exist.
+fn with_parts(edit rng: random.Rng, take batch: Batch) -> Batch {
+  batch.existing.extend([-1, -2])
+  for edit record in batch.records {
+    for edit link in record.references {
+      if not link.is_required or rng.below(2) == 0 { continue }
+      target = if rng.below(4) == 0 { -1 - rng.below(2) } else { link.target }
+      link = quarantine.part_of(link.field, target)
+    }
+  }
+
+  batch
+}
+
+test "random batches with parts come out as specified" (seed: u32, duplicates: Duplicates) {
+  var rng = random.new(seed)
+  for _ in 0..10 {
+    batch = random_batch(edit rng, duplicates)
+    expect_as_specified(with_parts(edit rng, batch))
+  }
+}
+
 // Few records are at fault and most require several others, so that rejection has far to go and
 // reaches a record by several ways. The first `keys` records have a key each, and the rest reuse
 // them.
@@ -239,6 +318,27 @@ test "a tangled batch gives each record the cause that the rules choose" (
   for keys in [12, 18, 24] {
     batch = tangled_batch(edit rng, 24, keys, duplicates)
     expect_chosen_causes(batch, quarantine.check(batch.records, batch.existing, duplicates))
+  }
+}
+
+// Of a document's parts that have faults of their own, only the first may be named.
+fn expect_first_faulty_parts(batch: Batch, report: Report<Int>) {
+  for verdict in report.verdicts {
+    if verdict is :held(:includes(key, other) | :goes_with(key, other))
+        and batch.own_fault(other) is not none {
+      expect batch.parts_of(key).first_where(index => batch.own_fault(index) is not none) == other
+    }
+  }
+}
+
+test "so does a tangle of documents" (seed: u32, duplicates: Duplicates) {
+  var rng = random.new(seed)
+  for keys in [20, 22, 24] {
+    plain = tangled_batch(edit rng, 24, keys, duplicates)
+    batch = with_parts(edit rng, plain)
+    report = quarantine.check(batch.records, batch.existing, duplicates)
+    expect_chosen_causes(batch, report)
+    expect_first_faulty_parts(batch, report)
   }
 }
 
