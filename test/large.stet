@@ -1,6 +1,6 @@
 // Runs batches of a million records through the package, in the shapes that would overflow the
 // stack or take quadratic time if rejection were spread carelessly.
-import quarantine { Duplicates, Record, Reference, optional, required }
+import quarantine { Duplicates, Record, Reference, optional, part_of, required }
 
 const size = 1_000_000
 
@@ -84,6 +84,39 @@ fn main() {
   odd_keys = Set.of(List.filled_by(size / 2, n => key(2 * n + 1)))
   run("half the keys are disputed", merged, size / 4, 2, :hold_all, odd_keys)
   run_hub()
+  run_documents()
+}
+
+fn item(order: Int, is_bad: Bool = false) -> Record<Text> {
+  problem: Text? = if is_bad { "no price" } else { none }
+  Record { key: none, references: [part_of("order", key(order))], problem }
+}
+
+fn run_documents() {
+  var items = List.filled_by(size, n => item(0, is_bad: n == size - 1))
+  run("one existing order whose last line is bad", items, 0, 2, existing: Set.of([key(0)]))
+
+  items[0] = Record { key: key(0) }
+  run("one new order whose last line is bad", items, 0, 2)
+
+  nested =
+    List.filled_by(size, n => Record { ..item(max(n - 1, 0), is_bad: n == size - 1), key: key(n) })
+
+  run("parts of parts, of which the innermost is bad", nested, 0, size)
+
+  orders = List.filled_by(size, n => if n % 4 == 0 {
+    Record { key: key(n) }
+  } else {
+    item(n - n % 4, is_bad: n % 40 == 3)
+  })
+
+  run("orders of three lines, of which a tenth have a bad one", orders, size / 10 * 9, 2)
+
+  var bundle = List.filled_by(size, n => item(n))
+  bundle[0].references = List.filled_by(size, n => part_of("order", key(n)))
+  bundle[0].references.push(optional("gift", key(-1)))
+  every_order = Set.of(List.filled_by(size, n => key(n)))
+  run("a row that's cleared is part of a million orders", bundle, size, 0, existing: every_order)
 }
 
 // One row links to all the others and to one that's missing. Its `clear` reverses the links that
