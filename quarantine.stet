@@ -162,10 +162,11 @@ pub fn check<K: Key + Copy + Owned>(
   }
 
   groups = Groups.of(records)
+  documents = Documents.of(records, groups)
   var faults = records.map(record => own_fault(record, existing, groups))
-  hold_all_duplicates(records, duplicates, groups, edit faults)
+  hold_all_duplicates(records, duplicates, groups, documents.has_group, edit faults)
   prove are_roots(records, existing, duplicates, faults)
-  rejection = spread(records, existing, duplicates, groups, faults)
+  rejection = spread(records, existing, duplicates, groups, take documents.loose, faults)
   var causes = take rejection.causes
 
   // This comes last, so that a key isn't given to a record that then has to be held back.
@@ -256,9 +257,11 @@ fn hold_all_duplicates<K: Key + Copy + Owned>(
   records: [Record<K>],
   duplicates: Duplicates,
   groups: Groups<K>,
+  in_document: [Bool],
   edit causes: [Cause<K>?],
 ) {
   proved require groups.fit(records), causes.size == records.size
+  proved require marks_documents(records, groups, in_document)
   claim only_adds(old causes, causes)
   claim only_adds_duplicates(records, duplicates, old causes, causes)
   claim every a in 0..records.size {
@@ -269,7 +272,6 @@ fn hold_all_duplicates<K: Key + Copy + Owned>(
     }
   }
 
-  in_document = groups_in_documents(records, groups)
   for index, record in records {
     invariant every at in 0..index {
       if groups.of_record[at] != at and holds_all(records, duplicates, records[at]) {

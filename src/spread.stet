@@ -23,6 +23,7 @@ fn spread<K: Key + Copy + Owned>(
   existing: Set<K>,
   duplicates: Duplicates,
   groups: Groups<K>,
+  take loose: LooseParts<K>,
   take faults: List<Cause<K>?>,
 ) -> Rejection<K> {
   proved require groups.fit(records), faults.size == records.size
@@ -36,7 +37,6 @@ fn spread<K: Key + Copy + Owned>(
   claim has_settled(records, existing, duplicates, groups, result.causes)
 
   needs = needs_by_group(records, existing, duplicates, groups)
-  var loose = loose_parts(records, groups)
   var rejection = Rejection.start(groups.of_record, faults), done = 0
 
   // Taking the records in the order that they fell keeps the chains of causes short.
@@ -84,7 +84,7 @@ fn Rejection.start(group_of: [Size], take causes: List<Cause<K>?>) -> Rejection<
 fn Rejection.hold_document(
   edit self,
   groups: Groups<K>,
-  edit loose: Map<K, List<Size>>,
+  edit loose: LooseParts<K>,
   key: K,
   fallen: Size,
 ) {
