@@ -168,10 +168,12 @@ pub fn check<K: Key + Copy + Owned>(
   prove are_roots(records, existing, duplicates, faults)
   rejection = spread(records, existing, duplicates, groups, take documents.loose, faults)
   var causes = take rejection.causes
+  proof documents_fall_whole(records, existing, duplicates, groups, causes)
 
   // This comes last, so that a key isn't given to a record that then has to be held back.
   keepers = choose_keepers(records, groups, edit causes)
   prove are_ranked(records, existing, duplicates, causes)
+  prove keeps_documents(records, causes)
 
   var verdicts = List<Verdict<K>>()
   for index, record in records {

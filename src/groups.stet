@@ -34,3 +34,8 @@ spec fn are_groups<K: Key + Copy + Owned>(
     })
     and every key, group in of_key { group < of_record.size and records[group].key == key }
 }
+
+// Whether each group goes by the first of its own records.
+spec fn are_firsts(group_of: [Size]) -> Bool {
+  every index, group in group_of { group <= index and group_of[group] == group }
+}

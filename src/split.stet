@@ -115,6 +115,10 @@ pub fn split<Row: Owned, K: Key + Copy + Owned>(
   imported = accepted_keys(records, report.verdicts)
   disputed = disputed_keys(records, existing, duplicates)
 
+  prove every index, record in records {
+    if report.verdicts[index] is :accepted(_) { is_apart(records, report.verdicts, record) }
+  }
+
   var accepted = List<Row>(), held = List<Held<Row>>()
   for index, row in take rows {
     invariant accepted.size + held.size == index
@@ -123,6 +127,7 @@ pub fn split<Row: Owned, K: Key + Copy + Owned>(
     invariant every each in held { each.index < index }
     invariant are_accepted_rows(old rows, report.verdicts[..index], accepted)
     invariant are_fit(records, existing, duplicates, report.verdicts, accepted.map(describe), index)
+    invariant every record in accepted.map(describe) { is_apart(records, report.verdicts, record) }
 
     match report.verdicts[index] {
       :held(_) => held.push(Held { index, row })
@@ -229,7 +234,11 @@ fn unmatched_part<K: Key + Copy + Owned>(record: Record<K>, other: Record<K>) ->
   if not record.references.any(link => link.is_part) { return none }
 
   var keys = Set<K>()
-  for link in other.references {
+  for at, link in other.references {
+    invariant every key: K {
+      keys.has(key) == any each in other.references[..at] { each.is_part and each.target == key }
+    }
+
     if link.is_part { keys.add(link.target) }
   }
 

@@ -26,40 +26,52 @@ fn spread<K: Key + Copy + Owned>(
   take loose: LooseParts<K>,
   take faults: List<Cause<K>?>,
 ) -> Rejection<K> {
-  proved require groups.fit(records), faults.size == records.size
-  proved require every fault in faults {
-    if fault is some(cause) { named_by(cause) is none }
-  }
-
+  proved require groups.fit(records), are_faults(faults), holds_ambiguous(records, faults)
+  proved require has_standing_parts(records, groups, loose, faults)
   claim terminates
   claim result.is_valid(groups.of_record)
   claim only_adds_dependents(records, existing, duplicates, old faults, result.causes)
   claim has_settled(records, existing, duplicates, groups, result.causes)
+  claim every index, cause in result.causes {
+    if cause is not none { took_its_documents(records, groups, result.causes, index) }
+  }
 
   needs = needs_by_group(records, existing, duplicates, groups)
   var rejection = Rejection.start(groups.of_record, faults), done = 0
+  spec start = rejection
 
   // Taking the records in the order that they fell keeps the chains of causes short.
   while done < rejection.queue.size {
-    invariant rejection.is_valid(groups.of_record)
+    invariant rejection.is_valid(groups.of_record) and rejection.follows(start)
     invariant only_adds_dependents(records, existing, duplicates, old faults, rejection.causes)
+    invariant has_standing_parts(records, groups, loose, rejection.causes)
     invariant 0 <= done <= rejection.queue.size
     invariant every at in 0..done { all_held(needs[rejection.queue[at]], rejection.causes) }
+    invariant every at in 0..done {
+      took_its_documents(records, groups, rejection.causes, rejection.queue[at])
+    }
+
     decreases rejection.work() - done
 
     fallen = rejection.queue[done]
-    for need in needs[fallen] {
-      link = records[need.index].references[need.position]
-      rejection.hold(groups.of_record, need.index, :depends(link, fallen), fallen)
-    }
-
-    for link in records[fallen].references {
-      if link.is_part {
-        rejection.hold_document(groups, edit loose, link.target, fallen)
-      }
-    }
-
+    rejection.hold_dependents(records, groups, needs[fallen], fallen)
+    rejection.hold_documents(records, groups, edit loose, fallen)
     done += 1
+  }
+
+  // The queue has each lost group and each fallen part, so rejection has spread from them all.
+  prove every group in 0..records.size {
+    if groups.of_record[group] == group and rejection.standing[group] == 0 {
+      all_held(needs[group], rejection.causes)
+    }
+  }
+
+  prove every index, cause in rejection.causes {
+    if cause is not none and records[index].references.any(link => link.is_part) {
+      rejection.queue.has(index)
+    }
+  } by {
+    part_is_queued(records, groups, start, rejection, index)
   }
 
   rejection
@@ -67,9 +79,20 @@ fn spread<K: Key + Copy + Owned>(
 
 // Starts from the records' own faults.
 fn Rejection.start(group_of: [Size], take causes: List<Cause<K>?>) -> Rejection<K> {
+  proved require group_of.size == causes.size, are_firsts(group_of), are_faults(causes)
+  claim result.is_valid(group_of) and result.causes == old causes
+  claim every index, group in group_of {
+    if result.standing[group] == 0 { result.queue.has(index) }
+  }
+
   standing = count_standing(group_of, causes)
   var queue = List<Size>()
   for index, group in group_of {
+    invariant every at in queue { at < index and standing[group_of[at]] == 0 }
+    invariant every at in 0..index {
+      if standing[group_of[at]] == 0 { queue.has(at) }
+    }
+
     if standing[group] == 0 { queue.push(index) }
   }
 
@@ -78,31 +101,104 @@ fn Rejection.start(group_of: [Size], take causes: List<Cause<K>?>) -> Rejection<
   Rejection { causes, roots, standing, queue, order: proof_only(order) }
 }
 
-// Spreads from a `fallen` part of the key to its whole, or if it has none, to its other parts.
-// Those are taken out of `loose`, so that a document is only gone through once, however many parts
-// fall.
-fn Rejection.hold_document(
+// Spreads from a group whose records have all fallen to the records that need it.
+fn Rejection.hold_dependents(
   edit self,
+  records: [Record<K>],
+  groups: Groups<K>,
+  needs: [Need],
+  group: Size,
+) {
+  proved require groups.fit(records), @is_valid(groups.of_record), @queue.has(group)
+  proved require every need in needs {
+    need.index < records.size
+      and need.position < records[need.index].references.size
+      and groups.of_record[group] == group
+  }
+
+  claim @is_valid(groups.of_record) and @follows(old self)
+  claim all_held(needs, @causes)
+  claim only_adds_needs(records, needs, group, old @causes, @causes)
+
+  for done, need in needs {
+    invariant @is_valid(groups.of_record) and @follows(old self)
+    invariant all_held(needs[..done], @causes)
+    invariant only_adds_needs(records, needs, group, old @causes, @causes)
+
+    link = records[need.index].references[need.position]
+    @hold(groups.of_record, need.index, :depends(link, group), group)
+  }
+}
+
+// Spreads from a fallen part to the whole of each key that it's part of, or if there's none, to the
+// other parts. Those leave `loose`, so a document is only gone through once, however many fall.
+fn Rejection.hold_documents(
+  edit self,
+  records: [Record<K>],
   groups: Groups<K>,
   edit loose: LooseParts<K>,
-  key: K,
-  fallen: Size,
+  part: Size,
 ) {
-  if groups.of_key.get(key) is some(whole) {
-    @hold(groups.of_record, whole, :includes(key, fallen), fallen)
-  } else if loose.swap_remove(key) is some(parts) {
-    for index in parts {
-      @hold(groups.of_record, index, :goes_with(key, fallen), fallen)
+  proved require groups.fit(records), @is_valid(groups.of_record), @queue.has(part)
+  proved require has_standing_parts(records, groups, loose, @causes)
+  claim @is_valid(groups.of_record) and @follows(old self)
+  claim has_standing_parts(records, groups, loose, @causes)
+  claim took_its_documents(records, groups, @causes, part)
+  claim only_adds_members(records, old @causes, @causes)
+
+  for position, link in records[part].references {
+    invariant @is_valid(groups.of_record) and @follows(old self)
+    invariant has_standing_parts(records, groups, loose, @causes)
+    invariant only_adds_members(records, old @causes, @causes)
+    invariant every each in records[part].references[..position] {
+      if each.is_part { has_fallen(records, groups, @causes, each.target) }
     }
+
+    if not link.is_part { continue }
+    if groups.of_key.get(link.target) is some(whole) {
+      @hold(groups.of_record, whole, :includes(link.target, part), part)
+    } else if loose.swap_remove(link.target) is some(parts) {
+      @hold_each(groups.of_record, parts, :goes_with(link.target, part), part)
+    }
+  }
+}
+
+// Holds each of these records back for the same cause.
+fn Rejection.hold_each(edit self, group_of: [Size], indexes: [Size], cause: Cause<K>, other: Size) {
+  proved require @is_valid(group_of), @can_name(group_of, cause, other)
+  proved require every index in indexes { index < group_of.size }
+  claim @is_valid(group_of) and @follows(old self)
+  claim every index in indexes { @causes[index] is not none }
+  claim every index, found in @causes {
+    found == (old @causes)[index] or (found == cause and indexes.has(index))
+  }
+
+  for done, index in indexes {
+    invariant @is_valid(group_of) and @follows(old self)
+    invariant every at in indexes[..done] { @causes[at] is not none }
+    invariant every at, found in @causes {
+      found == (old @causes)[at] or (found == cause and indexes.has(at))
+    }
+
+    @hold(group_of, index, cause, other)
   }
 }
 
 // Holds a record back for a cause that names `other`, unless it's held back already.
 fn Rejection.hold(edit self, group_of: [Size], index: Size, cause: Cause<K>, other: Size) {
+  proved require @is_valid(group_of), index < group_of.size, @can_name(group_of, cause, other)
+  claim @is_valid(group_of) and @follows(old self)
+  claim @causes[index] is not none
+  claim every at, found in @causes {
+    found == (old @causes)[at] or (found == cause and at == index)
+  }
+
   if @causes[index] is not none { return }
+  prove @standing[group_of[index]] > 0
   @causes[index] = cause
   @roots[index] = @roots[other]
   @order = proof_only(@order.followed_by(index))
+  proof one_falls(group_of, old @causes, @causes, index, @causes.size)
 
   group = group_of[index]
   @standing[group] -= 1

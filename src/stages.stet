@@ -83,6 +83,67 @@ spec fn Rejection.is_valid(self, group_of: [Size]) -> Bool {
 // The most turns that there can be in the queue.
 spec fn Rejection.work(self) -> Int { @queue.size + @causes.count(cause => cause is none) }
 
+// Whether this came of `earlier` by holding more records back.
+spec fn Rejection.follows(self, earlier: Rejection<K>) -> Bool {
+  only_adds(earlier.causes, @causes)
+    and @work() <= earlier.work()
+    and earlier.queue.size <= @queue.size
+    and every at, index in earlier.queue { @queue[at] == index }
+}
+
+// Whether the cause names `other`, and rejection may spread from that one.
+spec fn Rejection.can_name(self, group_of: [Size], cause: Cause<K>, other: Size) -> Bool {
+  named_by(cause) == other
+    and @queue.has(other)
+    and other < group_of.size
+    and if cause is :depends(_, _) { group_of[other] == other }
+}
+
+// Whether no cause names a record that its own fell with.
+spec fn are_faults<K: Key + Copy + Owned>(causes: [Cause<K>?]) -> Bool {
+  every found in causes {
+    if found is some(cause) { named_by(cause) is none }
+  }
+}
+
+// Whether each new cause is that one of these needs of the group isn't met.
+spec fn only_adds_needs<K: Key + Copy + Owned>(
+  records: [Record<K>],
+  needs: [Need],
+  group: Size,
+  before: [Cause<K>?],
+  after: [Cause<K>?],
+) -> Bool {
+  before.size == records.size and after.size == records.size and every index, found in after {
+    if before[index] is none and found is some(cause) {
+      cause is :depends(link, other) and other == group and any need in needs {
+        need.index == index and records[index].references.get(need.position) == link
+      }
+    }
+  }
+}
+
+// Whether each new cause is a true `includes` or `goes_with`.
+spec fn only_adds_members<K: Key + Copy + Owned>(
+  records: [Record<K>],
+  before: [Cause<K>?],
+  after: [Cause<K>?],
+) -> Bool {
+  before.size == records.size and after.size == records.size and every index, found in after {
+    if before[index] is none and found is some(cause) {
+      match cause {
+        :includes(key, other) =>
+          records[index].key == key and other < records.size and is_part_of(records[other], key)
+        :goes_with(key, other) => is_part_of(records[index], key)
+          and other < records.size
+          and is_part_of(records[other], key)
+          and every each in records { each.key != key }
+        else => false
+      }
+    }
+  }
+}
+
 spec fn FallOrder.followed_by(self, index: Int) -> FallOrder {
   require 0 <= index < @turns.size
 
@@ -233,7 +294,7 @@ proof fn one_falls<K: Key + Copy + Owned>(
 // Whether the queue has each group with no record left standing, and only records of such groups.
 spec fn is_queue(group_of: [Size], standing: [Int], queue: [Size]) -> Bool {
   group_of.size == standing.size
-    and (every index, group in group_of { group <= index })
+    and are_firsts(group_of)
     and (every index in queue { index < standing.size and standing[group_of[index]] == 0 })
     and every group in 0..standing.size {
       if group_of[group] == group and standing[group] == 0 { queue.has(group) }
@@ -345,7 +406,8 @@ spec fn clears_just_broken_links<K: Key + Copy + Owned>(
 }
 
 // By induction on the order in which rejection spread. If a chosen record depended on a key, a
-// chosen record with that key would have been held back before it.
+// chosen record with that key would have been held back before it, and so would a chosen part if it
+// fell with one.
 proof fn chosen_gets_in<K: Key + Copy + Owned>(
   records: [Record<K>],
   existing: Set<K>,
@@ -368,5 +430,8 @@ proof fn chosen_gets_in<K: Key + Copy + Owned>(
         chosen_gets_in(records, existing, duplicates, chosen, report, other)
       }
     }
+  } else if report.verdicts[index] is :held(:includes(_, part) | :goes_with(_, part)) {
+    prove chosen[part]
+    chosen_gets_in(records, existing, duplicates, chosen, report, part)
   }
 }
