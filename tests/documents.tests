@@ -229,3 +229,9 @@ test "a clear may add a link to a key that the row is already part of" {
   links: List<Reference<Text>> = [part_of("bundle", "o1"), in_order("o1")]
   expect cleared_to(links, each(Duplicates.all))[0].references == links
 }
+
+test "an update that's part of its own key stands or falls with its new lines" {
+  update = Record<Text> { key: none, references: [part_of("id", "o1")] }
+  expect accepted(checked([update, item("o1")], ["o1"], each(Duplicates.all))) == [1, 2]
+  expect accepted(checked([update, item("o1", "bad")], ["o1"], each(Duplicates.all))).is_empty()
+}
