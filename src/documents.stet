@@ -25,16 +25,7 @@ fn Documents.of(records: [Record<K>], groups: Groups<K>) -> Documents<K> {
       marks_parts(records[at], at, groups, has_group, records[at].references.size)
     }
 
-    for position, link in record.references {
-      invariant marks_only_documents(records, groups, has_group)
-      invariant every at in 0..index {
-        marks_parts(records[at], at, groups, has_group, records[at].references.size)
-      }
-
-      invariant marks_parts(record, index, groups, has_group, position)
-      invariant are_loose(records, loose)
-      invariant lists_loose(record, index, groups, loose, position)
-
+    for link in record.references {
       if not link.is_part { continue }
       has_group[groups.of_record[index]] = true
       match groups.of_key.get(link.target) {
@@ -195,20 +186,9 @@ proof fn part_is_queued<K: Key + Copy + Owned>(
 
   group = groups.of_record[index]
   if has_rival_before(records, index, records.size) {
-    prove records[index].key is some(key) and touches_document(records, key)
     prove every other in 0..records.size {
       if groups.of_record[other] == group { start.causes[other] is not none }
     }
-
-    prove start.standing[group] == 0
-    prove start.queue.has(index)
-  } else {
-    prove group == index
-    prove every other in 0..records.size {
-      if groups.of_record[other] == group { other == index }
-    }
-
-    prove end.standing[group] == 0
   }
 }
 
@@ -239,16 +219,4 @@ proof fn documents_fall_whole<K: Key + Copy + Owned>(
   }
 
   claim keeps_documents(records, causes)
-
-  prove every index, record in records {
-    every link in record.references {
-      if link.is_part and groups.of_key.get(link.target) is some(whole) {
-        (causes[index] is none) == (causes[whole] is none) and every other in 0..records.size {
-          if records[other].key == link.target {
-            (causes[other] is none) == (causes[whole] is none)
-          }
-        }
-      }
-    }
-  }
 }

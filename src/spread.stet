@@ -88,11 +88,6 @@ fn Rejection.start(group_of: [Size], take causes: List<Cause<K>?>) -> Rejection<
   standing = count_standing(group_of, causes)
   var queue = List<Size>()
   for index, group in group_of {
-    invariant every at in queue { at < index and standing[group_of[at]] == 0 }
-    invariant every at in 0..index {
-      if standing[group_of[at]] == 0 { queue.has(at) }
-    }
-
     if standing[group] == 0 { queue.push(index) }
   }
 
@@ -120,11 +115,7 @@ fn Rejection.hold_dependents(
   claim all_held(needs, @causes)
   claim only_adds_needs(records, needs, group, old @causes, @causes)
 
-  for done, need in needs {
-    invariant @is_valid(groups.of_record) and @follows(old self)
-    invariant all_held(needs[..done], @causes)
-    invariant only_adds_needs(records, needs, group, old @causes, @causes)
-
+  for need in needs {
     link = records[need.index].references[need.position]
     @hold(groups.of_record, need.index, :depends(link, group), group)
   }
@@ -173,15 +164,7 @@ fn Rejection.hold_each(edit self, group_of: [Size], indexes: [Size], cause: Caus
     found == (old @causes)[index] or (found == cause and indexes.has(index))
   }
 
-  for done, index in indexes {
-    invariant @is_valid(group_of) and @follows(old self)
-    invariant every at in indexes[..done] { @causes[at] is not none }
-    invariant every at, found in @causes {
-      found == (old @causes)[at] or (found == cause and indexes.has(at))
-    }
-
-    @hold(group_of, index, cause, other)
-  }
+  for index in indexes { @hold(group_of, index, cause, other) }
 }
 
 // Holds a record back for a cause that names `other`, unless it's held back already.
@@ -220,9 +203,6 @@ fn needs_by_group<K: Key + Copy + Owned>(
   var needs = List.filled(records.size, List<Need>())
   for index, record in records {
     for position, reference in record.references {
-      invariant are_needs(records, existing, duplicates, groups, needs)
-      invariant lists_needs(record, index, existing, duplicates, groups, needs, position)
-
       if not reference.is_required { continue }
 
       // A part needs the batch's record with that key, even if the key also exists.

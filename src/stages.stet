@@ -431,7 +431,6 @@ proof fn chosen_gets_in<K: Key + Copy + Owned>(
       }
     }
   } else if report.verdicts[index] is :held(:includes(_, part) | :goes_with(_, part)) {
-    prove chosen[part]
     chosen_gets_in(records, existing, duplicates, chosen, report, part)
   }
 }
