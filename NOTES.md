@@ -1,15 +1,21 @@
 # Notes
 
 ## Open questions
-None.
+- Should a link be moved to a stand-in that's disputed? The ticket moves it to any existing key, but
+  rule 7 lets no reference to a disputed one in. For now rule 7 wins, and the reference is a plain
+  required one. So under `:hold_all`, a batch that has its own "walk-in" gets no link moved there.
+- May `clear` take a moved link out? The ticket has that step checked as before, which would let an
+  order in with no customer, but rule 5 lets only an optional link be cleared. For now rule 5 wins,
+  and `split` fails.
 
 ## Rules that must always hold
 1. No reference in my import dangles: each one that an accepted record keeps leads to an accepted
    or an existing record.
 2. Nothing that I marked as invalid gets in, and no key ends up on two records.
 3. Every record that I supply comes back exactly once, as accepted or as held back.
-4. No more is held back than has to be. In particular, a sound loop gets in whole. An import that
-   breaks rule 7, 9 or 10 doesn't count as consistent.
+4. No more is held back than has to be. In particular, a sound loop gets in whole, and a link that
+   can be moved holds nothing back. An import that breaks rule 7, 9 or 10 doesn't count as
+   consistent.
 5. A link is cleared only if I made it optional and it leads nowhere, and I am told which. That
    holds of the rows that `split` returns too, even if my own `clear` slips.
 6. Every record that is held back has a true chain of causes, which never circles and ends at
@@ -22,6 +28,9 @@ None.
    that key, and any records of the batch with that key, which are its *whole*.
 10. If several records share a key and any of them is in a document, none of them gets in, even
     under `:keep_first`.
+11. A required link is moved only if I gave it a stand-in and its target leads nowhere, and I am told
+    which. The stand-in has to be an existing key that isn't disputed. An optional link or a *part
+    of* reference can't have one.
 
 ## Other rules
 - A record has one cause, even if it has several faults. It's the first that applies of: invalid,
@@ -44,6 +53,8 @@ None.
 - Under `:hold_all` or rule 10, a duplicate's cause names the first other record with its key.
 - If `clear` changes which keys a row is part of, the `BadClear` names the first field with a new
   key, or else the first whose key is gone. Only a changed key or an invalid row ranks above that.
+- A moved link counts as taken out if its field is left with fewer links than it had sound and moved
+  ones. That ranks below every other `BadClear`, and names the field of the first such moved link.
 - A record may refer to itself, or be part of itself.
 - A line feed's escape is `\n`. The other ASCII controls are written like `\x0d`, and U+0080 to
   U+009F, U+2028 and U+2029 like `\u{85}`.
