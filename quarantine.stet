@@ -31,11 +31,19 @@ pub data Reference<K: Key + Copy + Owned> {
   is_required: Bool,
   // Whether its record is part of the target. Such a link is always required.
   is_part: Bool = false,
-} where is_required or not is_part
+  // The key that the link is moved to if its target leads nowhere. Only a plain required link can
+  // have one.
+  stand_in: K? = none,
+} where (is_required or not is_part) and (stand_in is none or (is_required and not is_part))
 
-// A link that its record can't be imported without.
-pub fn required<K: Key + Copy + Owned>(take field: Text, take target: K) -> Reference<K> {
-  Reference { field, target, is_required: true }
+// A link that its record can't be imported without. If it leads nowhere, and its `stand_in` is an
+// existing key that isn't disputed, it's moved there and doesn't hold its record back.
+pub fn required<K: Key + Copy + Owned>(
+  take field: Text,
+  take target: K,
+  take stand_in: K? = none,
+) -> Reference<K> {
+  Reference { field, target, is_required: true, stand_in }
 }
 
 // A link that may be cleared if it leads nowhere.
@@ -163,7 +171,7 @@ pub fn check<K: Key + Copy + Owned>(
 
   groups = Groups.of(records)
   documents = Documents.of(records, groups)
-  var faults = records.map(record => own_fault(record, existing, groups))
+  var faults = records.map(record => own_fault(record, existing, duplicates, groups))
   hold_all_duplicates(records, duplicates, groups, documents.has_group, edit faults)
   prove are_roots(records, existing, duplicates, faults)
   rejection = spread(records, existing, duplicates, groups, take documents.loose, faults)
@@ -209,6 +217,7 @@ pub fn check<K: Key + Copy + Owned>(
 fn own_fault<K: Key + Copy + Owned>(
   record: Record<K>,
   existing: Set<K>,
+  duplicates: Duplicates,
   groups: Groups<K>,
 ) -> Cause<K>? {
   claim if result is some(cause) {
@@ -232,13 +241,25 @@ fn own_fault<K: Key + Copy + Owned>(
   if record.problem is some(problem) { return :invalid(problem) }
   if record.key is some(key) and existing.has(key) { return :exists(key) }
   for reference in record.references {
-    if not reference.is_required { continue }
+    if not needs_target(reference, existing, duplicates, groups) { continue }
     if not groups.of_key.has(reference.target) and not existing.has(reference.target) {
       return :dangling(reference)
     }
   }
 
   none
+}
+
+// Whether a link can be neither cleared nor moved, so that its record falls if it leads nowhere.
+fn needs_target<K: Key + Copy + Owned>(
+  reference: Reference<K>,
+  existing: Set<K>,
+  duplicates: Duplicates,
+  groups: Groups<K>,
+) -> Bool {
+  reference.is_required
+    and not (reference.stand_in is some(key)
+      and leads_to_existing(existing, duplicates, groups, key))
 }
 
 // Whether the key exists and isn't disputed, so that a reference to it needs nothing of the batch.
@@ -330,7 +351,7 @@ fn links_to_clear<K: Key + Copy + Owned>(
     invariant references_of(cleared)
       == unkept_links(existing, duplicates, groups, keepers, record.references[..position])
 
-    if reference.is_required { continue }
+    if needs_target(reference, existing, duplicates, groups) { continue }
     if leads_to_existing(existing, duplicates, groups, reference.target) { continue }
     match groups.of_key.get(reference.target) {
       none => cleared.push(Cleared { reference, held: none })

@@ -25,11 +25,11 @@ pub type Report<K: Key + Copy + Owned> {
       }
   }
 
-// An accepted record may only be imported without its `cleared` links.
+// An accepted record may only be imported once its `cleared` links are taken out or moved.
 pub type Verdict<K: Key + Copy + Owned> = accepted(cleared: List<Cleared<K>>) | held(Cause<K>)
 
-// An optional link that leads nowhere. If its target is in the batch but held back, `held` is the
-// index of the first record with that key.
+// A link that leads nowhere. It's either optional, or has a stand-in that it's to be moved to. If
+// its target is in the batch but held back, `held` is the index of the first record with that key.
 pub data Cleared<K: Key + Copy + Owned> { reference: Reference<K>, held: Size? }
 
 // Why a record is held back.

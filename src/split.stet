@@ -1,7 +1,7 @@
 part of quarantine
 
 // The caller's own rows, parted by their verdicts. Both lists keep the order of the batch, and the
-// `accepted` rows have had their links cleared.
+// `accepted` rows have had their links cleared or moved.
 pub data Split<Row: Owned, K: Key + Copy + Owned> {
   accepted: List<Row>,
   held: List<Held<Row>>,
@@ -42,9 +42,10 @@ BadClear is Shown {
 
 // Checks a batch of the caller's own rows, and parts them into those to import and those to hold
 // back. `describe` gives a row's key and references, and `clear` takes an optional link out of a
-// row. A row that was given to `clear` is described again, so that a slip there can't let a
-// dangling link into the import, or lose a sound one. That's why `describe` is `readonly`: one that
-// remembered rows would take such a row for its own twin.
+// row, or points a required one at its stand-in. A row that was given to `clear` is described
+// again, so that a slip there can't let a dangling link into the import, or lose a sound one.
+// That's why `describe` is `readonly`: one that remembered rows would take such a row for its own
+// twin.
 pub fn split<Row: Owned, K: Key + Copy + Owned>(
   take rows: List<Row>,
   existing: Set<K>,

@@ -203,7 +203,7 @@ fn needs_by_group<K: Key + Copy + Owned>(
   var needs = List.filled(records.size, List<Need>())
   for index, record in records {
     for position, reference in record.references {
-      if not reference.is_required { continue }
+      if not needs_target(reference, existing, duplicates, groups) { continue }
 
       // A part needs the batch's record with that key, even if the key also exists.
       if not reference.is_part
