@@ -18,6 +18,12 @@ fn Batch.resolves(self, chosen: [Int], key: Int) -> Bool {
   @existing.has(key) or chosen.any(index => @records[index].key == key)
 }
 
+// Whether a link is required, and has no stand-in that resolves without the batch's help.
+fn Batch.binds(self, link: Reference<Int>) -> Bool {
+  stand_in = link.stand_in else return link.is_required
+  not @resolves([], stand_in)
+}
+
 fn Batch.parts_of(self, key: Int) -> List<Int> {
   List
     .filled_by(@records.size, index => index)
@@ -36,12 +42,12 @@ fn Batch.holds_all(self, key: Int) -> Bool {
     or @documents().any(document => document.any(index => @records[index].key == key))
 }
 
-// Whether the chosen records could be imported, once their optional links were cleared.
+// Whether the chosen records could be imported, once their broken links were cleared or moved.
 fn Batch.is_consistent(self, chosen: [Int]) -> Bool {
   for index in chosen {
     record = @records[index]
     if record.problem is not none { return false }
-    if record.references.any(link => link.is_required and not @resolves(chosen, link.target)) {
+    if record.references.any(link => @binds(link) and not @resolves(chosen, link.target)) {
       return false
     }
 
@@ -92,7 +98,7 @@ fn Batch.is_true(self, accepted: [Int], step: Step<Int>) -> Bool {
 fn Batch.is_unmet(self, accepted: [Int], record: Record<Int>, link: Reference<Int>) -> Bool {
   lacks_whole = link.is_part and @with_key(link.target).any(index => not accepted.has(index))
   record.references.has(link)
-    and link.is_required
+    and @binds(link)
     and (lacks_whole or not @resolves(accepted, link.target))
 }
 
@@ -102,7 +108,7 @@ fn Batch.own_fault(self, index: Int) -> Cause<Int>? {
   if record.problem is some(problem) { return :invalid(problem) }
   if record.key is some(key) and @existing.has(key) { return :exists(key) }
   for link in record.references {
-    if link.is_required and not @existing.has(link.target) and @with_key(link.target).is_empty() {
+    if @binds(link) and not @existing.has(link.target) and @with_key(link.target).is_empty() {
       return :dangling(link)
     }
   }
@@ -133,7 +139,7 @@ fn Batch.reached_by(self, loss: Loss) -> List<Step<Int>> {
   match loss {
     :key(key) => for index, record in @records {
       for link in record.references {
-        if link.target == key and (link.is_part or (link.is_required and not @resolves([], key))) {
+        if link.target == key and (link.is_part or (@binds(link) and not @resolves([], key))) {
           steps.push(Step { index, cause: :depends(link, @with_key(key)[0]) })
         }
       }
@@ -213,6 +219,7 @@ fn tiny_records() -> List<Record<Int>> {
   var links: List<List<Reference<Int>>> = [[]], records = List<Record<Int>>()
   for target in 0..2 {
     links.push([quarantine.required("link", target)])
+    links.push([quarantine.required("link", target, stand_in: 0)])
     links.push([quarantine.optional("link", target)])
     links.push([quarantine.part_of("link", target)])
   }
@@ -291,6 +298,30 @@ test "random batches with parts come out as specified" (seed: u32, duplicates: D
   }
 }
 
+// Gives about half of the plain required references a stand-in. Half of those exist, and the rest
+// may also be missing, disputed, only in the batch or the target itself.
+fn with_stand_ins(edit rng: random.Rng, take batch: Batch) -> Batch {
+  existing = batch.existing.keys()
+  size = batch.records.size
+  for edit record in batch.records {
+    for edit link in record.references {
+      if not link.is_required or link.is_part or rng.below(2) == 0 { continue }
+      link.stand_in = if rng.below(2) == 0 { rng.choice(existing) } else { rng.below(size) }
+    }
+  }
+
+  batch
+}
+
+test "random batches with stand-ins come out as specified" (seed: u32, duplicates: Duplicates) {
+  var rng = random.new(seed)
+  for round in 0..10 {
+    var batch = random_batch(edit rng, duplicates)
+    if round % 2 == 0 { batch = with_parts(edit rng, batch) }
+    expect_as_specified(with_stand_ins(edit rng, batch))
+  }
+}
+
 // Few records are at fault and most require several others, so that rejection has far to go and
 // reaches a record by several ways. The first `keys` records have a key each, and the rest reuse
 // them.
@@ -340,6 +371,14 @@ test "so does a tangle of documents" (seed: u32, duplicates: Duplicates) {
     expect_chosen_causes(batch, report)
     expect_first_faulty_parts(batch, report)
   }
+}
+
+test "so does a tangle with stand-ins" (seed: u32, duplicates: Duplicates, has_parts: Bool) {
+  var rng = random.new(seed)
+  var batch = tangled_batch(edit rng, 24, 22, duplicates)
+  if has_parts { batch = with_parts(edit rng, batch) }
+  batch = with_stand_ins(edit rng, batch)
+  expect_chosen_causes(batch, quarantine.check(batch.records, batch.existing, duplicates))
 }
 
 test "where no key is shared, no chain goes a longer way round than it has to" (seed: u32) {
