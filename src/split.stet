@@ -23,6 +23,8 @@ pub type ClearFault =
   | dropped_sound_link(field: Text)
   // It changed which keys the row is part of.
   | changed_part_of(field: Text)
+  // It took out a required link that it was given to move.
+  | dropped_moved_link(field: Text)
 
 BadClear is Shown {
   fn text(self) -> Text {
@@ -34,6 +36,7 @@ BadClear is Shown {
       :left_dangling(field) => "still has a dangling {field}"
       :dropped_sound_link(field) => "has also lost a sound {field}"
       :changed_part_of(field) => "has changed what it's part of, in its {field}"
+      :dropped_moved_link(field) => "has lost a required {field}"
     }
 
     on_one_line("after its links were cleared, the row at index {@index} {outcome}")
@@ -43,9 +46,9 @@ BadClear is Shown {
 // Checks a batch of the caller's own rows, and parts them into those to import and those to hold
 // back. `describe` gives a row's key and references, and `clear` takes an optional link out of a
 // row, or points a required one at its stand-in. A row that was given to `clear` is described
-// again, so that a slip there can't let a dangling link into the import, or lose a sound one.
-// That's why `describe` is `readonly`: one that remembered rows would take such a row for its own
-// twin.
+// again, so that a slip there can't let a dangling link into the import, or lose a sound or a
+// required one. That's why `describe` is `readonly`: one that remembered rows would take such a row
+// for its own twin.
 pub fn split<Row: Owned, K: Key + Copy + Owned>(
   take rows: List<Row>,
   existing: Set<K>,
@@ -221,9 +224,14 @@ fn clear_fault<K: Key + Copy + Owned>(
     }
   }
 
-  if keeps_the_rest(before.references, cleared, after.references) { return none }
-  link = try dropped_link(before.references, after.references, existing, disputed, imported)
-  :dropped_sound_link(link.field)
+  if not keeps_the_rest(before.references, cleared, after.references)
+      and dropped_link(before.references, after.references, existing, disputed, imported)
+        is some(link) {
+    return :dropped_sound_link(link.field)
+  }
+
+  link = try dropped_moved_link(before.references, after.references, existing, disputed, imported)
+  :dropped_moved_link(link.field)
 }
 
 // Finds the first link that makes `record` part of a key that `other` isn't part of.
@@ -329,4 +337,37 @@ fn dropped_link<K: Key + Copy + Owned>(
   }
 
   none
+}
+
+// Finds a link that was to be moved, and was taken out instead. `clear` may point it at any sound
+// key, so it's known by its field alone.
+fn dropped_moved_link<K: Key + Copy + Owned>(
+  before: [Reference<K>],
+  after: [Reference<K>],
+  existing: Set<K>,
+  disputed: Set<K>,
+  imported: Set<K>,
+) -> Reference<K>? {
+  if before.all(link => link.stand_in is none) { return none }
+
+  needed =
+    count_by_field(before, link => link.is_required or is_sound(link, existing, disputed, imported))
+  left = count_by_field(after, _ => true)
+  before.first_where(
+    link => link.stand_in is not none
+      and (left.get(link.field) else 0) < (needed.get(link.field) else 0)
+      and not is_sound(link, existing, disputed, imported)
+  )
+}
+
+fn count_by_field<K: Key + Copy + Owned>(
+  links: [Reference<K>],
+  is_counted: pure fn(Reference<K>) -> Bool,
+) -> Map<Text, Int> {
+  var counts = Map<Text, Int>()
+  for link in links {
+    if is_counted(link) { counts.increment(link.field) }
+  }
+
+  counts
 }

@@ -120,6 +120,7 @@ test "a refusal says which row and why" {
     (:left_dangling("friend"), "still has a dangling friend"),
     (:dropped_sound_link("boss"), "has also lost a sound boss"),
     (:changed_part_of("team"), "has changed what it's part of, in its team"),
+    (:dropped_moved_link("boss"), "has lost a required boss"),
   )
 
   expect "{BadClear { index: 1, fault }}"

@@ -145,6 +145,63 @@ test "a clear that leaves a moved link as it was is refused" {
     == "after its links were cleared, the row at index 0 still has a dangling customer"
 }
 
+// Splits one row that has the links `before`, and that `clear` leaves with the links `after`.
+fn cleared_to(before: [Reference<Text>], after: [Reference<Text>]) -> List<Row> {
+  parts = quarantine.split(
+    [keyless(before)],
+    Set<Text>.of(["walk-in", "c2"]),
+    row => row,
+    (edit row, _) => { row.references = after },
+  )
+
+  parts.accepted
+}
+
+test "a clear may point a moved link at another key, but only at a sound one" {
+  expect cleared_to([or_walk_in("c9")], [or_walk_in("c2")]) == [keyless([or_walk_in("c2")])]
+  expect cleared_to([or_walk_in("c9")], [or_walk_in("c8")]) fails BadClear {
+    index: 0,
+    fault: :left_dangling("customer"),
+  }
+}
+
+test "a clear that takes a moved link out, or gives it another field, is refused" {
+  left: List<Reference<Text>> = each([], [required("seller", "walk-in")])
+  expect cleared_to(gift_order().references, left) fails BadClear {
+    index: 0,
+    fault: :dropped_moved_link("customer"),
+  }
+}
+
+test "another link with the same field doesn't make up for a moved one" {
+  (other, left) = each(
+    (or_walk_in("c8"), or_walk_in("walk-in")),
+    (or_walk_in("walk-in"), or_walk_in("walk-in")),
+    (optional<Text>("customer", "c2"), optional<Text>("customer", "c2")),
+  )
+
+  both = [left, or_walk_in("walk-in")]
+  expect cleared_to([or_walk_in("c9"), other], both) == [keyless(both)]
+  expect cleared_to([or_walk_in("c9"), other], [left]) fails BadClear {
+    index: 0,
+    fault: :dropped_moved_link("customer"),
+  }
+}
+
+test "a broken optional link may go, even if it shares its field with a moved one" {
+  left = [or_walk_in("walk-in")]
+  expect cleared_to([optional("customer", "c8"), or_walk_in("c9")], left) == [keyless(left)]
+}
+
+test "a clear may not move a sound link to its stand-in" {
+  left: List<Reference<Text>> =
+    each([or_walk_in("walk-in"), or_walk_in("walk-in")], [or_walk_in("walk-in")])
+  expect cleared_to([or_walk_in("c9"), or_walk_in("c2")], left) fails BadClear {
+    index: 0,
+    fault: :dropped_sound_link("customer"),
+  }
+}
+
 fn with_stand_in(link: Reference<Text>, stand_in: Text?) -> Reference<Text> {
   tasks.isolated(() => Reference { ..link, stand_in })
 }

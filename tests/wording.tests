@@ -131,6 +131,7 @@ fn expect_written_exactly(text: Text) {
     :left_dangling(text),
     :dropped_sound_link(text),
     :changed_part_of(text),
+    :dropped_moved_link(text),
   ]
   for fault in faults { expect "{BadClear { index: 1, fault }}".ends_with(" {word}") }
 }
