@@ -10,6 +10,11 @@ fn linked(number: Int, target: Int) -> Record<Text> {
   Record { key: key(number), references: [required("next", key(target))] }
 }
 
+fn mend(edit record: Record<Text>, link: Reference<Text>) {
+  record.references.retain(reference => reference != link)
+  if link.stand_in is some(stand_in) { record.references.push(required(link.field, stand_in)) }
+}
+
 // Splits a batch, and checks how many are accepted and how long the first record's chain is. Then
 // it explains every row that's held back, as the README's example does.
 fn run(
@@ -21,13 +26,7 @@ fn run(
   existing: Set<Text> = Set(),
 ) {
   start = Clock.monotonic()
-  parts = quarantine.split(
-    records,
-    existing,
-    record => record,
-    (edit record, link) => { record.references.retain(reference => reference != link) },
-    duplicates,
-  )
+  parts = quarantine.split(records, existing, record => record, mend, duplicates)
 
   steps = parts.report.chain(0).size
   Console.print("{shape}: {Clock.monotonic() - start}")
@@ -85,6 +84,7 @@ fn main() {
   run("half the keys are disputed", merged, size / 4, 2, :hold_all, odd_keys)
   run_hub()
   run_documents()
+  run_stand_ins()
 }
 
 fn item(order: Int, is_bad: Bool = false) -> Record<Text> {
@@ -117,6 +117,25 @@ fn run_documents() {
   bundle[0].references.push(optional("gift", key(-1)))
   every_order = Set.of(List.filled_by(size, n => key(n)))
   run("a row that's cleared is part of a million orders", bundle, size, 0, existing: every_order)
+}
+
+fn or_walk_in(field: Text, target: Int) -> Reference<Text> {
+  required(field, key(target), stand_in: "walk-in")
+}
+
+fn run_stand_ins() {
+  existing: Set<Text> = Set.of(["walk-in"])
+  var sales =
+    List.filled_by(size, n => Record { key: key(n), references: [or_walk_in("customer", 0)] })
+  sales[0].problem = "the name is blank"
+  run("all are moved off one bad record", sales, size - 1, 1, existing: existing)
+
+  sales[1].key = "walk-in"
+  run("their stand-in is disputed", sales, 0, 1, :hold_all, existing)
+
+  var wide = List.filled_by(size, n => Record<Text> { key: key(n) })
+  wide[0].references = List.filled_by(size, n => or_walk_in("field {n}", n - 1))
+  run("one row with a million fields, of which one is moved", wide, size, 0, existing: existing)
 }
 
 // One row links to all the others and to one that's missing. Its `clear` reverses the links that
