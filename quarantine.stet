@@ -99,7 +99,7 @@ pub fn check<K: Key + Copy + Owned>(
     }
   }
 
-  // A reference of an accepted record resolves unless it's cleared.
+  // A reference of an accepted record resolves unless it's cleared or moved.
   claim every index, record in records {
     if result.verdicts[index] is :accepted(cleared) {
       every reference in record.references {
@@ -120,13 +120,18 @@ pub fn check<K: Key + Copy + Owned>(
     }
   }
 
-  // A link is cleared only if it's optional and leads nowhere.
+  // A link is listed only if it leads nowhere. It's optional, or else it has a stand-in that
+  // exists, and that couldn't mean a new record instead.
   claim every index, record in records {
     if result.verdicts[index] is :accepted(cleared) {
       every link in cleared {
         record.references.has(link.reference)
-          and not link.reference.is_required
           and not resolves(records, existing, duplicates, result.verdicts, link.reference.target)
+          and if link.reference.is_required {
+            link.reference.stand_in is some(key)
+              and existing.has(key)
+              and not (duplicates is :hold_all and is_new_and_existing(records, existing, key))
+          }
       }
     }
   }
@@ -155,13 +160,13 @@ pub fn check<K: Key + Copy + Owned>(
   }
 
   // Of several causes that apply, a record is given the one that ranks first. An earlier record's
-  // keeping its key ranks last, so that's only given if all that the record requires is there.
+  // keeping its key ranks last, so that's only given if each link that binds the record resolves.
   claim every index, verdict in result.verdicts {
     if verdict is :held(cause) {
       ranks_first(records, existing, duplicates, index, cause)
         and if cause is :duplicate(_, _) and not holds_all(records, duplicates, records[index]) {
           every reference in records[index].references {
-            if reference.is_required {
+            if binds(records, existing, duplicates, reference) {
               resolves(records, existing, duplicates, result.verdicts, reference.target)
             }
           }
@@ -226,7 +231,7 @@ fn own_fault<K: Key + Copy + Owned>(
       :exists(key) => record.problem is none and record.key == key and existing.has(key)
       :dangling(link) => is_admissible(record, existing)
         and link == record.references.first_where(
-          each => needs_new_key(each, existing) and not groups.of_key.has(each.target)
+          each => needs_unknown_key(each, existing, duplicates, groups)
         )
       :duplicate(_, _) | :depends(_, _) | :includes(_, _) | :goes_with(_, _) => false
     }
@@ -234,7 +239,7 @@ fn own_fault<K: Key + Copy + Owned>(
 
   claim if result is none {
     is_admissible(record, existing) and every reference in record.references {
-      if needs_new_key(reference, existing) { groups.of_key.has(reference.target) }
+      not needs_unknown_key(reference, existing, duplicates, groups)
     }
   }
 

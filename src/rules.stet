@@ -36,7 +36,21 @@ pub spec fn is_new_and_existing<K: Key + Copy + Owned>(
   existing.has(key) and any record in records { record.key == key }
 }
 
-// A record's optional links that lead nowhere.
+// Whether a link ties its record to its target: it's required, and has no stand-in that exists and
+// isn't disputed.
+pub spec fn binds<K: Key + Copy + Owned>(
+  records: [Record<K>],
+  existing: Set<K>,
+  duplicates: Duplicates,
+  link: Reference<K>,
+) -> Bool {
+  match link.stand_in {
+    some(key) => not exists_undisputed(records, existing, duplicates, key)
+    none => link.is_required
+  }
+}
+
+// A record's links that lead nowhere, and can be cleared or moved.
 pub spec fn broken_links<K: Key + Copy + Owned>(
   records: [Record<K>],
   existing: Set<K>,
@@ -45,7 +59,7 @@ pub spec fn broken_links<K: Key + Copy + Owned>(
   record: Record<K>,
 ) -> [Reference<K>] {
   record.references.filter(
-    link => not link.is_required
+    link => not binds(records, existing, duplicates, link)
       and not resolves(records, existing, duplicates, verdicts, link.target)
   )
 }
@@ -114,7 +128,7 @@ pub spec fn holds_all<K: Key + Copy + Owned>(
   duplicates is :hold_all or (record.key is some(key) and touches_document(records, key))
 }
 
-// Whether the `chosen` records could be imported, once their optional links were cleared.
+// Whether the `chosen` records could be imported, once their broken links were cleared or moved.
 pub spec fn is_consistent<K: Key + Copy + Owned>(
   records: [Record<K>],
   existing: Set<K>,
@@ -130,7 +144,7 @@ pub spec fn is_consistent<K: Key + Copy + Owned>(
           }
         })
         and every reference in record.references {
-          if reference.is_required {
+          if binds(records, existing, duplicates, reference) {
             exists_undisputed(records, existing, duplicates, reference.target)
               or any other in 0..records.size {
                 chosen[other] and records[other].key == reference.target
@@ -188,9 +202,9 @@ pub spec fn is_true_of_batch<K: Key + Copy + Owned>(
     :invalid(problem) => record.problem == problem
     :exists(key) => record.key == key and existing.has(key)
     :duplicate(key, other) => record.key == key and are_rivals(records, index, other)
-    :dangling(link) => record.references.has(link) and dangles(records, existing, link)
+    :dangling(link) => record.references.has(link) and dangles(records, existing, duplicates, link)
     :depends(link, other) => record.references.has(link)
-      and link.is_required
+      and binds(records, existing, duplicates, link)
       and (link.is_part or not exists_undisputed(records, existing, duplicates, link.target))
       and other < records.size
       and records[other].key == link.target
@@ -218,14 +232,15 @@ pub spec fn ranks_first<K: Key + Copy + Owned>(
     :invalid(_) => true
     :exists(_) => record.problem is none
     :dangling(link) => is_admissible(record, existing)
-      and link == record.references.first_where(each => dangles(records, existing, each))
-    :duplicate(_, other) => is_faultless(records, existing, record)
+      and link
+        == record.references.first_where(each => dangles(records, existing, duplicates, each))
+    :duplicate(_, other) => is_faultless(records, existing, duplicates, record)
       and if holds_all(records, duplicates, record) { not has_rival_before(records, index, other) }
-    :depends(link, other) => is_faultless(records, existing, record)
+    :depends(link, other) => is_faultless(records, existing, duplicates, record)
       and not is_ambiguous(records, duplicates, index)
       and first_with_key(records, link.target) == other
-    :includes(_, _) | :goes_with(_, _) =>
-      is_faultless(records, existing, record) and not is_ambiguous(records, duplicates, index)
+    :includes(_, _) | :goes_with(_, _) => is_faultless(records, existing, duplicates, record)
+      and not is_ambiguous(records, duplicates, index)
   }
 }
 
@@ -233,10 +248,12 @@ pub spec fn ranks_first<K: Key + Copy + Owned>(
 pub spec fn is_faultless<K: Key + Copy + Owned>(
   records: [Record<K>],
   existing: Set<K>,
+  duplicates: Duplicates,
   record: Record<K>,
 ) -> Bool {
-  is_admissible(record, existing)
-    and every reference in record.references { not dangles(records, existing, reference) }
+  is_admissible(record, existing) and every reference in record.references {
+    not dangles(records, existing, duplicates, reference)
+  }
 }
 
 // Whether a record shares a key that none may keep.
@@ -257,21 +274,16 @@ pub spec fn has_rival_before<K: Key + Copy + Owned>(
   any other in 0..count { are_rivals(records, index, other) }
 }
 
-// Whether a reference requires a key that's neither in the batch nor existing.
+// Whether a reference requires a key that's neither in the batch nor existing, and can't be moved.
 pub spec fn dangles<K: Key + Copy + Owned>(
   records: [Record<K>],
   existing: Set<K>,
+  duplicates: Duplicates,
   reference: Reference<K>,
 ) -> Bool {
-  needs_new_key(reference, existing) and every each in records { each.key != reference.target }
-}
-
-// Whether a reference requires a key that doesn't exist.
-pub spec fn needs_new_key<K: Key + Copy + Owned>(
-  reference: Reference<K>,
-  existing: Set<K>,
-) -> Bool {
-  reference.is_required and not existing.has(reference.target)
+  binds(records, existing, duplicates, reference)
+    and not existing.has(reference.target)
+    and every each in records { each.key != reference.target }
 }
 
 // The turn at which rejection reached each record, or 0 if it didn't spread to that one.
@@ -375,8 +387,8 @@ pub spec fn are_fit<K: Key + Copy + Owned>(
   }
 }
 
-// Whether the record at `index` may be imported as `after`. It has to keep its key, its documents
-// and its sound links, be valid, and have no link that leads nowhere.
+// Whether the record at `index` may be imported as `after`. It has to keep its key, its documents,
+// its sound links and its required ones, be valid, and have no link that leads nowhere.
 pub spec fn is_fit<K: Key + Copy + Owned>(
   records: [Record<K>],
   existing: Set<K>,
@@ -395,8 +407,28 @@ pub spec fn is_fit<K: Key + Copy + Owned>(
     and every link in records[index].references {
       if resolves(records, existing, duplicates, verdicts, link.target) {
         copies_of(records[index].references, link) <= copies_of(after.references, link)
+      } else if link.is_required {
+        fills_field(records, existing, duplicates, verdicts, records[index], after, link.field)
       }
     }
+}
+
+// Whether a field has at least as many links `after` as it had sound and required ones `before`.
+pub spec fn fills_field<K: Key + Copy + Owned>(
+  records: [Record<K>],
+  existing: Set<K>,
+  duplicates: Duplicates,
+  verdicts: [Verdict<K>],
+  before: Record<K>,
+  after: Record<K>,
+  field: Text,
+) -> Bool {
+  opaque
+
+  before.references.count(
+    link => link.field == field
+      and (link.is_required or resolves(records, existing, duplicates, verdicts, link.target))
+  ) <= after.references.count(link => link.field == field)
 }
 
 // Whether two records are part of the same keys.

@@ -74,8 +74,8 @@ pub fn split<Row: Owned, K: Key + Copy + Owned>(
     are_accepted_rows(old rows, result.report.verdicts, result.accepted)
   }
 
-  // Whatever `clear` does, an accepted row keeps its key, its documents and its sound links, and
-  // none dangles.
+  // Whatever `clear` does, an accepted row keeps its key, its documents, its sound links and its
+  // required ones, and none dangles.
   claim if succeeds {
     are_fit(
       (old rows).map(describe),
@@ -140,6 +140,22 @@ pub fn split<Row: Owned, K: Key + Copy + Owned>(
         var mended = row
         for link in cleared { clear(edit mended, link.reference) }
         after = describe(mended)
+        proof fields_agree(
+          records,
+          existing,
+          duplicates,
+          report.verdicts,
+          disputed,
+          imported,
+          records[index],
+          after,
+        )
+        prove every link in records[index].references {
+          if link.is_required and link.stand_in is none {
+            is_sound(link, existing, disputed, imported)
+          }
+        }
+
         if clear_fault(records[index], cleared, after, existing, disputed, imported)
             is some(fault) {
           // No row is refused that's fit to import. A claim can't say so, as it can't call `clear`.
@@ -147,6 +163,7 @@ pub fn split<Row: Owned, K: Key + Copy + Owned>(
           fail BadClear { index, fault }
         }
 
+        prove is_fit(records, existing, duplicates, report.verdicts, index, after)
         accepted.push(mended)
       }
     }
@@ -209,6 +226,8 @@ fn clear_fault<K: Key + Copy + Owned>(
       and every link in before.references {
         if is_sound(link, existing, disputed, imported) {
           copies_of(before.references, link) <= copies_of(after.references, link)
+        } else if link.stand_in is not none {
+          keeps_field(before.references, after.references, link.field, existing, disputed, imported)
         }
       })
 
@@ -348,6 +367,12 @@ fn dropped_moved_link<K: Key + Copy + Owned>(
   disputed: Set<K>,
   imported: Set<K>,
 ) -> Reference<K>? {
+  claim (result is none) == every link in before {
+    if link.stand_in is not none and not is_sound(link, existing, disputed, imported) {
+      keeps_field(before, after, link.field, existing, disputed, imported)
+    }
+  }
+
   if before.all(link => link.stand_in is none) { return none }
 
   needed =
@@ -360,10 +385,61 @@ fn dropped_moved_link<K: Key + Copy + Owned>(
   )
 }
 
+// Whether a field is left with as many links as it had sound and required ones.
+spec fn keeps_field<K: Key + Copy + Owned>(
+  before: [Reference<K>],
+  after: [Reference<K>],
+  field: Text,
+  existing: Set<K>,
+  disputed: Set<K>,
+  imported: Set<K>,
+) -> Bool {
+  opaque
+
+  before.count(
+    link => link.field == field
+      and (link.is_required or is_sound(link, existing, disputed, imported))
+  ) <= after.count(link => link.field == field)
+}
+
+// The links that are sound are those that resolve, so a field has as many of either.
+proof fn fields_agree<K: Key + Copy + Owned>(
+  records: [Record<K>],
+  existing: Set<K>,
+  duplicates: Duplicates,
+  verdicts: [Verdict<K>],
+  disputed: Set<K>,
+  imported: Set<K>,
+  before: Record<K>,
+  after: Record<K>,
+) {
+  require every link in before.references {
+    is_sound(link, existing, disputed, imported)
+      == resolves(records, existing, duplicates, verdicts, link.target)
+  }
+
+  claim every field: Text {
+    keeps_field(before.references, after.references, field, existing, disputed, imported)
+      == fills_field(records, existing, duplicates, verdicts, before, after, field)
+  } by {
+    count_same(
+      before.references,
+      link => link.field == field
+        and (link.is_required or is_sound(link, existing, disputed, imported)),
+      link => link.field == field
+        and (link.is_required or resolves(records, existing, duplicates, verdicts, link.target)),
+    )
+  }
+}
+
 fn count_by_field<K: Key + Copy + Owned>(
   links: [Reference<K>],
   is_counted: pure fn(Reference<K>) -> Bool,
 ) -> Map<Text, Int> {
+  claim every field: Text {
+    (result.get(field) else 0) == links.count(link => link.field == field and is_counted(link))
+  }
+
   var counts = Map<Text, Int>()
   for link in links {
     if is_counted(link) { counts.increment(link.field) }

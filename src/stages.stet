@@ -34,7 +34,7 @@ spec fn are_ranked<K: Key + Copy + Owned>(
   causes.size == records.size and every index, found in causes {
     match found {
       some(cause) => ranks_first(records, existing, duplicates, index, cause)
-      none => is_faultless(records, existing, records[index])
+      none => is_faultless(records, existing, duplicates, records[index])
         and not is_ambiguous(records, duplicates, index)
     }
   }
@@ -188,6 +188,18 @@ spec fn are_chain_ends<K: Key + Copy + Owned>(causes: [Cause<K>?], roots: [Size]
   }
 }
 
+// Whether a reference needs a key that neither exists nor has a group.
+spec fn needs_unknown_key<K: Key + Copy + Owned>(
+  reference: Reference<K>,
+  existing: Set<K>,
+  duplicates: Duplicates,
+  groups: Groups<K>,
+) -> Bool {
+  needs_target(reference, existing, duplicates, groups)
+    and not existing.has(reference.target)
+    and not groups.of_key.has(reference.target)
+}
+
 // Whether a reference has to be met by a record of the batch.
 spec fn needs_batch<K: Key + Copy + Owned>(
   reference: Reference<K>,
@@ -195,7 +207,7 @@ spec fn needs_batch<K: Key + Copy + Owned>(
   duplicates: Duplicates,
   groups: Groups<K>,
 ) -> Bool {
-  reference.is_required
+  needs_target(reference, existing, duplicates, groups)
     and (reference.is_part or not leads_to_existing(existing, duplicates, groups, reference.target))
 }
 
@@ -379,7 +391,8 @@ spec fn unkept_links<K: Key + Copy + Owned>(
   links: [Reference<K>],
 ) -> [Reference<K>] {
   links.filter(
-    link => not link.is_required and not is_kept(existing, duplicates, groups, keepers, link.target)
+    link => not needs_target(link, existing, duplicates, groups)
+      and not is_kept(existing, duplicates, groups, keepers, link.target)
   )
 }
 
@@ -395,11 +408,11 @@ spec fn clears_just_broken_links<K: Key + Copy + Owned>(
     and (every link in cleared {
       record.references.has(link.reference)
         and link.held == groups.of_key.get(link.reference.target)
-        and not link.reference.is_required
+        and not needs_target(link.reference, existing, duplicates, groups)
         and not is_kept(existing, duplicates, groups, keepers, link.reference.target)
     })
     and every reference in record.references {
-      reference.is_required
+      needs_target(reference, existing, duplicates, groups)
         or is_kept(existing, duplicates, groups, keepers, reference.target)
         or any link in cleared { link.reference == reference }
     }
