@@ -28,9 +28,9 @@
    that key, and any records of the batch with that key, which are its *whole*.
 10. If several records share a key and any of them is in a document, none of them gets in, even
     under `:keep_first`.
-11. A required link is moved only if I gave it a stand-in and its target leads nowhere, and I am told
-    which. The stand-in has to be an existing key that isn't disputed. An optional link or a *part
-    of* reference can't have one.
+11. A required link is moved only if I gave it a stand-in and its target leads nowhere, and I am
+    told which. The stand-in has to be an existing key that isn't disputed. An optional link or a
+    *part of* reference can't have one.
 
 ## Other rules
 - A record has one cause, even if it has several faults. It's the first that applies of: invalid,
