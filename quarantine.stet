@@ -211,6 +211,12 @@ pub fn check<K: Key + Copy + Owned>(
   }
 
   prove every record in records {
+    every link in record.references {
+      needs_target(link, existing, duplicates, groups) == binds(records, existing, duplicates, link)
+    }
+  }
+
+  prove every record in records {
     unkept_links(existing, duplicates, groups, keepers, record.references)
       == broken_links(records, existing, duplicates, verdicts, record)
   }
