@@ -190,7 +190,6 @@ pub fn check<K: Key + Copy + Owned>(
 
   var verdicts = List<Verdict<K>>()
   for index, record in records {
-    invariant verdicts.size == index
     invariant every at in 0..index {
       match verdicts[at] {
         :held(cause) => causes[at] == cause

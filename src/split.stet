@@ -421,14 +421,6 @@ proof fn fields_agree<K: Key + Copy + Owned>(
   claim every field: Text {
     keeps_field(before.references, after.references, field, existing, disputed, imported)
       == fills_field(records, existing, duplicates, verdicts, before, after, field)
-  } by {
-    count_same(
-      before.references,
-      link => link.field == field
-        and (link.is_required or is_sound(link, existing, disputed, imported)),
-      link => link.field == field
-        and (link.is_required or resolves(records, existing, duplicates, verdicts, link.target)),
-    )
   }
 }
 

@@ -25,7 +25,6 @@ fn on_one_line(take text: Text) -> Text {
       proof needs_no_escape(escape)
       line.add(escape)
     } else {
-      proof utf8_push(line, Int(c))
       line.push_char(c)
     }
   }
