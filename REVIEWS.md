@@ -39,3 +39,51 @@ saw them all. The customers walk-in and c1 exist, and c9 doesn't.
 6. **One very wide row takes longer than README.md says.** It gives about 7 s for clearing 100,000
    of a row's 200,000 links with a `clear` that searches a list. I saw 9 s with Int keys, but 50 s
    with text keys. `check`, which README.md advises for such rows, took 0.06 s.
+
+## 2027-01-06, at a8efbd5 (a second look)
+**No bug found.** As the issue asked, I didn't check what README.md calls proved.
+
+### What I tried
+I looked where the review above didn't, from separate projects that installed the package.
+- **Imports that follow one another.** 5,000 CSV batches went into SQLite, five to a database, with
+  foreign and unique keys enforced. Each took its existing keys from the database. Every import
+  committed, held rows came back untouched, and accepted rows changed only in their broken links.
+- **Other builds.** That importer gave the same output as a Python, a JavaScript and a Wasm library.
+  A million rows took 1 s, 5 s and 2 s.
+- **Changing a batch and comparing answers.** I ran 20,000 batches of up to 600 rows, in eight
+  tasks, under both choices for duplicates. The accepted rows passed a second `split` unchanged, and
+  shuffling a batch let the same keys in. Sending it again, or twice in one batch, let no new key in.
+- **The caller's types.** Twenty kinds of key, among them UUIDs, dates, bytes, optionals, ranged
+  numbers and a recursive variant, and rows that are optional or can't be copied. All worked, though
+  `explain` doesn't compile for a key that can't be printed, such as bytes.
+- **The caller's functions.** `split` works inside another's `describe` and `clear`, and with a
+  `clear` that counts and prints. A `describe` that remembers rows through a port or a shared value
+  doesn't compile. `stet release` passed on eleven callers, one of them under `must not panic`.
+- **Memory.** Rows with text keys and two links took 0.8 GB a million, in step up to four million.
+  Forty calls took about as much as one, and a gigabyte of rows wasn't copied.
+
+### For the owner to decide
+These come on top of the six above. Each follows from README.md or NOTES.md, and I saw them all.
+
+7. **An order can get in without one of its lines.** Line 1 is the order o1, line 2 is part of it,
+   and line 3 is part of `"o1 "`, with a stray space. Lines 1 and 2 are accepted. The same happens
+   if line 3 is invalid, and `describe` returns early with its problem and no references. Sending
+   the mended order again doesn't help, since o1 now exists and holds line 3 back. Should README.md
+   warn of that, and say that an invalid row still needs its key and its `part_of` links?
+8. **Deleting a bad row can give its orders to a stranger.** Under `:hold_all`, c7 exists, line 1 is
+   another c7 with a blank name, and line 2 is its order. That reads `line 2 requires line 1 as its
+   customer, which is invalid: the name is blank`, and nothing in the report says that c7 is
+   disputed. If line 1 is deleted, or described with no key, the order is accepted for the existing
+   c7. Should the report show a dispute even when the row is invalid?
+9. **With links like the demo's, an order that's sent twice gets both sets of items.** Lines 1 and 3
+   are o1, line 1 is invalid, and each is followed by an item that has no key and requires o1. Under
+   `:keep_first`, line 3 gets in with both items. `part_of` guards against that, but demo/main.stet
+   ties its items to their orders with `required`. Should the demo, which callers may copy, change?
+10. **A moved link fails the whole call if it's part of the row's key.** Two orders have the keys
+    c1/1 and c9/1, made of the customer and a number. c1 and walk-in exist. Moving the second to
+    walk-in gets `the row at index 1 has another key`, and no rows come back. Should README.md say
+    that such a link can't use a stand-in?
+11. **A `describe` that makes up keys fails at a row with a broken link.** One that gives a row
+    without an id a random UUID compiles, though it's `readonly`. If such a row has a link to clear,
+    the call fails with `has another key`, although `clear` did nothing wrong. README.md warns of the
+    clock and of files, but only under "What's proved". Should "Describing" say it too?
