@@ -87,3 +87,50 @@ These come on top of the six above. Each follows from README.md or NOTES.md, and
     without an id a random UUID compiles, though it's `readonly`. If such a row has a link to clear,
     the call fails with `has another key`, although `clear` did nothing wrong. README.md warns of the
     clock and of files, but only under "What's proved". Should "Describing" say it too?
+
+## 2027-01-07, at e0450a0 (a third look)
+**No bug found.** As the issue asked, I didn't check what README.md calls proved.
+
+### What I tried
+I looked where the two reviews above didn't, again from separate projects.
+- **Mending a batch.** I took all 18 million cases of three rows, with three keys and at most one
+  link a row, under every set of existing keys and both choices for duplicates. Then I mended one
+  thing: a problem, a missing key, or a required link that I made optional or gave a stand-in. None
+  of those 76 million changes shut out a key, or a row without one, that had got in before.
+- **One package inside another.** A program can use a library that wraps this package, and call this
+  package directly too. It runs and releases, but see 15 below.
+- **The caller's tools.** `stet prove deps` proves all 88 claims without proofs/, which isn't
+  installed. Programs under `must not panic` released with ten kinds of key. A caller's generated,
+  simulated and 200,000-row tests passed in 5 s, and an unoptimized run of a million rows took 4 s.
+- **Keys that could be confused.** I tried seventeen pairs, such as `("ab", "c")` and `("a", "bc")`,
+  or `[]` and `[""]`. None was mixed up, and a key whose own text hides it stayed hidden. A million
+  explanations that aren't ASCII, or need escapes, took under 2 s.
+- **A batch cut into pieces,** and README.md's stand-in example with other data. See 12 and 13.
+
+### For the owner to decide
+These come on top of the eleven above, and I saw them all. The package keeps its rules in each.
+
+12. **README.md's stand-in example lets a missing customer in, if ids are plain numbers.** It uses
+    Text for the keys of both orders and customers. Let the customers "7" and "walk-in" exist, and
+    give it order "1" for "7", order "2" for "1", and order "7" for "7". Order 2 is imported for
+    customer 1, who doesn't exist, because its link leads to order 1. Order 7 is held back as if it
+    existed, and the example doesn't print that. The next paragraph advises a variant, but callers
+    copy the example. Should it use one?
+13. **A batch that's checked in pieces loses its guarantees.** I gave each piece the keys that had
+    got in so far. Order o1 and its good line are accepted if its bad line is in the next piece. An
+    order is moved to walk-in if its customer is in the next piece. Under `:hold_all`, an order goes
+    to the existing c7 if the batch's own c7 was held back in the piece before. Should README.md say
+    that related rows have to be in one call?
+14. **A customer with a blank id gets the orders that have no customer.** Line 1 has the key `""`,
+    and line 2 requires `""`, with the stand-in walk-in. Both are accepted, and nothing is listed.
+    Without line 1, the order is moved. Should README.md say to mark a blank id as invalid?
+15. **A library that wraps this package is told that the package may panic.** Take a `pub module`
+    that calls `check` with Text keys, and says `must not panic`. `stet release` refuses it for 26
+    guards in this package: `Its author needs to fix it`. A wrapper without that line releases, but
+    `stet add` of it prints such errors too and exits with 3, though the program that added it runs
+    and releases. I saw no panic. An unrelated 20-line package whose guard rests on a claim got both
+    refusals too, so this looks like the toolchain's. Should README.md mention it?
+16. **Counting held rows by their root cause can take minutes.** Each of 100,000 ledger entries
+    requires the one before, and the first dangles. `check` took 0.04 s, and asking `chain` for each
+    row's root took 164 s. README.md warns of that, but `explain` only gives the root in words, so a
+    caller has to follow the verdicts and remember the roots. Should the report offer them?
