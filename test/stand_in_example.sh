@@ -48,6 +48,33 @@ test "without walk-in, the order is held back and the example says why" {
     `order 2 requires customer("1") as its customer, which doesn't exist`,
   ]
 }
+
+const ids: List<Text> = ["1", "2", "walk-in"]
+
+fn any_order() -> Order { Order { id: each(ids), customer: each(ids) } }
+
+test "whatever the ids, an order is imported for a customer who exists, or else is explained" {
+  orders = List.filled_by(each(1..=3), _ => any_order())
+  customers = ids.filter(_ => each(false, true))
+
+  var imports = List<Text>(), imported = Set<Text>(), held = List<Text>()
+  for order in orders {
+    customer = if customers.has(order.customer) { order.customer } else { "walk-in" }
+    if customers.has(customer) and not imported.has(order.id) {
+      imported.add(order.id)
+      imports.push("import {Order { ..order, customer }}")
+    } else {
+      held.push(order.id)
+    }
+  }
+
+  lines = printed(orders, customers)
+  expect lines.filter(line => line.starts_with("import ")) == imports
+
+  reasons = lines.filter(line => not line.starts_with("import ") and not line.contains("meant for"))
+  expect reasons.size == held.size
+  for at, id in held { expect reasons[at].starts_with("order {id} ") }
+}
 END
 
 stet test tmp/stand_in_example.stet
