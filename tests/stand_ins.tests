@@ -202,6 +202,68 @@ test "a clear may not move a sound link to its stand-in" {
   }
 }
 
+fn or_misc(category: Text) -> Reference<Text> { required("category", category, stand_in: "misc") }
+
+fn known_keys() -> Set<Text> { Set.of(["c1", "walk-in", "toys", "misc"]) }
+
+// Says what becomes of one row that has the links `before`, if `clear` leaves it with those
+// `after`.
+fn outcome(before: [Reference<Text>], after: [Reference<Text>]) -> Text {
+  parts = quarantine.split(
+    [keyless(before)],
+    known_keys(),
+    row => row,
+    (edit row, _) => { row.references = after },
+    each(Duplicates.all),
+  ) catch refusal {
+    return "{refusal}".trim_prefix("after its links were cleared, the row at index 0 ")
+  }
+
+  expect parts.accepted == [keyless(after)]
+  "is accepted"
+}
+
+test "a moved link has to end up at its stand-in" {
+  (left, words): (List<Text>, Text) = each(
+    (["walk-in"], "is accepted"),
+    (["c1"], "has moved its customer to the wrong key"),
+    (["walk-in", "c1"], "has moved its customer to the wrong key"),
+    ([], "has lost a required customer"),
+    (["c8"], "still has a dangling customer"),
+  )
+
+  expect outcome([or_walk_in("c9")], left.map(key => or_walk_in(key))) == words
+}
+
+test "each field is held to its own stand-in, and an optional link's field to none" {
+  before = [or_walk_in("c9"), or_misc("x"), optional("gift", "g1")]
+  expect outcome(before, [or_walk_in("walk-in"), or_misc("misc"), optional("gift", "toys")])
+    == "is accepted"
+
+  expect outcome(before, [or_walk_in("misc"), or_misc("walk-in")])
+    == "has moved its customer to the wrong key"
+
+  expect outcome(before, [or_misc("toys")]) == "has moved its category to the wrong key"
+}
+
+test "a broken optional link can't be pointed elsewhere if it shares a moved link's field" {
+  before = [optional("customer", "c8"), or_walk_in("c9")]
+  expect outcome(before, [optional("customer", "c1"), or_walk_in("walk-in")])
+    == "has moved its customer to the wrong key"
+}
+
+test "a second copy of a sound link doesn't make up for a moved one" {
+  (left, words): (List<Text>, Text) = each(
+    (["toys", "misc"], "is accepted"),
+    (["misc", "toys"], "is accepted"),
+    (["toys"], "has lost a required category"),
+    (["toys", "toys"], "has lost a required category"),
+    (["misc"], "has also lost a sound category"),
+  )
+
+  expect outcome([or_misc("toys"), or_misc("y")], left.map(key => or_misc(key))) == words
+}
+
 fn with_stand_in(link: Reference<Text>, stand_in: Text?) -> Reference<Text> {
   tasks.isolated(() => Reference { ..link, stand_in })
 }
