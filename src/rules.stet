@@ -387,8 +387,9 @@ pub spec fn are_fit<K: Key + Copy + Owned>(
   }
 }
 
-// Whether the record at `index` may be imported as `after`. It has to keep its key, its documents,
-// its sound links and its required ones, be valid, and have no link that leads nowhere.
+// Whether the record at `index` may be imported as `after`. It has to keep its key, its documents
+// and its sound links, be valid, and have no link that leads nowhere. Each other required link has
+// to be at its stand-in, and that field can't gain any other target.
 pub spec fn is_fit<K: Key + Copy + Owned>(
   records: [Record<K>],
   existing: Set<K>,
@@ -409,8 +410,42 @@ pub spec fn is_fit<K: Key + Copy + Owned>(
         copies_of(records[index].references, link) <= copies_of(after.references, link)
       } else if link.is_required {
         fills_field(records, existing, duplicates, verdicts, records[index], after, link.field)
+          and is_at_stand_in(link, after.references)
+          and every each in after.references {
+            if each.field == link.field {
+              is_intended(records, existing, duplicates, verdicts, records[index], each)
+            }
+          }
       }
     }
+}
+
+// Whether one of the references has this link's field, and its stand-in as the target.
+pub spec fn is_at_stand_in<K: Key + Copy + Owned>(
+  link: Reference<K>,
+  references: [Reference<K>],
+) -> Bool {
+  any each in references { each.field == link.field and link.stand_in == each.target }
+}
+
+// Whether a link has the target of a sound link that its field had `before`, or the stand-in of one
+// that led nowhere.
+pub spec fn is_intended<K: Key + Copy + Owned>(
+  records: [Record<K>],
+  existing: Set<K>,
+  duplicates: Duplicates,
+  verdicts: [Verdict<K>],
+  before: Record<K>,
+  link: Reference<K>,
+) -> Bool {
+  any each in before.references {
+    each.field == link.field
+      and if resolves(records, existing, duplicates, verdicts, each.target) {
+        each.target == link.target
+      } else {
+        each.stand_in == link.target
+      }
+  }
 }
 
 // Whether a field has at least as many links `after` as it had sound and required ones `before`.

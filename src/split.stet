@@ -87,6 +87,18 @@ pub fn split<Row: Owned, K: Key + Copy + Owned>(
     )
   }
 
+  // The report never gives a stand-in that the row didn't go to.
+  claim if succeeds {
+    every index, verdict in result.report.verdicts {
+      if verdict is :accepted(cleared) {
+        row = result.accepted.map(describe)[accepted_before(result.report.verdicts, index)]
+        every link in cleared {
+          if link.reference.is_required { is_at_stand_in(link.reference, row.references) }
+        }
+      }
+    }
+  }
+
   // With `:hold_all`, no accepted row could mean either a new record or an existing one by a link.
   claim if succeeds and duplicates is :hold_all {
     every record in result.accepted.map(describe) {
