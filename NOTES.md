@@ -1,13 +1,5 @@
 # Notes
 
-## Open questions
-- Should a link be moved to a stand-in that's disputed? The ticket moves it to any existing key, but
-  rule 7 lets no reference to a disputed one in. For now rule 7 wins, and the reference is a plain
-  required one. So under `:hold_all`, a batch that has its own "walk-in" gets no link moved there.
-- May `clear` take a moved link out? The ticket has that step checked as before, which would let an
-  order in with no customer, but rule 5 lets only an optional link be cleared. For now rule 5 wins,
-  and `split` fails.
-
 ## Rules that must always hold
 1. No reference in my import dangles: each one that an accepted record keeps leads to an accepted
    or an existing record.
@@ -31,6 +23,8 @@
 11. A required link is moved only if I gave it a stand-in and its target leads nowhere, and I am
     told which. The stand-in has to be an existing key that isn't disputed. An optional link or a
     *part of* reference can't have one.
+12. In the rows that come back, every moved link is at the stand-in that the report gives, even if
+    my `clear` slips.
 
 ## Other rules
 - A record has one cause, even if it has several faults. It's the first that applies of: invalid,
@@ -53,8 +47,8 @@
 - Under `:hold_all` or rule 10, a duplicate's cause names the first other record with its key.
 - If `clear` changes which keys a row is part of, the `BadClear` names the first field with a new
   key, or else the first whose key is gone. Only a changed key or an invalid row ranks above that.
-- A moved link counts as taken out if its field is left with fewer links than it had sound and moved
-  ones. That ranks below every other `BadClear`, and names the field of the first such moved link.
+- `:moved_to_wrong_key` and then `:dropped_moved_link` rank below every other `BadClear`. Each names
+  the field of the first moved link that it applies to.
 - A record may refer to itself, or be part of itself.
 - A line feed's escape is `\n`. The other ASCII controls are written like `\x0d`, and U+0080 to
   U+009F, U+2028 and U+2029 like `\u{85}`.

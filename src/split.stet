@@ -23,8 +23,10 @@ pub type ClearFault =
   | dropped_sound_link(field: Text)
   // It changed which keys the row is part of.
   | changed_part_of(field: Text)
-  // It took out a required link that it was given to move.
+  // It left a moved link's field without a link to that stand-in.
   | dropped_moved_link(field: Text)
+  // It left a moved link's field with a target that isn't a sound link's or a moved one's stand-in.
+  | moved_to_wrong_key(field: Text)
 
 BadClear is Shown {
   fn text(self) -> Text {
@@ -37,6 +39,7 @@ BadClear is Shown {
       :dropped_sound_link(field) => "has also lost a sound {field}"
       :changed_part_of(field) => "has changed what it's part of, in its {field}"
       :dropped_moved_link(field) => "has lost a required {field}"
+      :moved_to_wrong_key(field) => "has moved its {field} to the wrong key"
     }
 
     on_one_line("after its links were cleared, the row at index {@index} {outcome}")
@@ -46,9 +49,9 @@ BadClear is Shown {
 // Checks a batch of the caller's own rows, and parts them into those to import and those to hold
 // back. `describe` gives a row's key and references, and `clear` takes an optional link out of a
 // row, or points a required one at its stand-in. A row that was given to `clear` is described
-// again, so that a slip there can't let a dangling link into the import, or lose a sound or a
-// required one. That's why `describe` is `readonly`: one that remembered rows would take such a row
-// for its own twin.
+// again, so that a slip there can't let a dangling link into the import, lose a sound or a required
+// one, or move one to the wrong key. That's why `describe` is `readonly`: one that remembered rows
+// would take such a row for its own twin.
 pub fn split<Row: Owned, K: Key + Copy + Owned>(
   take rows: List<Row>,
   existing: Set<K>,
@@ -74,8 +77,8 @@ pub fn split<Row: Owned, K: Key + Copy + Owned>(
     are_accepted_rows(old rows, result.report.verdicts, result.accepted)
   }
 
-  // Whatever `clear` does, an accepted row keeps its key, its documents, its sound links and its
-  // required ones, and none dangles.
+  // Whatever `clear` does, an accepted row keeps its key, its documents and its sound links, its
+  // moved links go just to their stand-ins, and none dangles.
   claim if succeeds {
     are_fit(
       (old rows).map(describe),
@@ -240,6 +243,10 @@ fn clear_fault<K: Key + Copy + Owned>(
           copies_of(before.references, link) <= copies_of(after.references, link)
         } else if link.stand_in is not none {
           keeps_field(before.references, after.references, link.field, existing, disputed, imported)
+            and is_at_stand_in(link, after.references)
+            and not strays(
+              before.references, after.references, link.field, existing, disputed, imported,
+            )
         }
       })
 
@@ -259,6 +266,12 @@ fn clear_fault<K: Key + Copy + Owned>(
       and dropped_link(before.references, after.references, existing, disputed, imported)
         is some(link) {
     return :dropped_sound_link(link.field)
+  }
+
+  if before.references.all(link => link.stand_in is none) { return none }
+  if misdirected_link(before.references, after.references, existing, disputed, imported)
+      is some(link) {
+    return :moved_to_wrong_key(link.field)
   }
 
   link = try dropped_moved_link(before.references, after.references, existing, disputed, imported)
@@ -370,8 +383,65 @@ fn dropped_link<K: Key + Copy + Owned>(
   none
 }
 
-// Finds a link that was to be moved, and was taken out instead. `clear` may point it at any sound
-// key, so it's known by its field alone.
+// The key that a link should lead to after clearing, or none if it should be cleared.
+fn destination<K: Key + Copy + Owned>(
+  link: Reference<K>,
+  existing: Set<K>,
+  disputed: Set<K>,
+  imported: Set<K>,
+) -> K? {
+  if is_sound(link, existing, disputed, imported) { link.target } else { link.stand_in }
+}
+
+// Finds the first moved link whose field is left with a target that none of its links should have.
+fn misdirected_link<K: Key + Copy + Owned>(
+  before: [Reference<K>],
+  after: [Reference<K>],
+  existing: Set<K>,
+  disputed: Set<K>,
+  imported: Set<K>,
+) -> Reference<K>? {
+  claim (result is none) == every link in before {
+    if link.stand_in is not none and not is_sound(link, existing, disputed, imported) {
+      not strays(before, after, link.field, existing, disputed, imported)
+    }
+  }
+
+  var intended = Set<(Text, K)>(), stray_fields = Set<Text>()
+  for link in before {
+    if destination(link, existing, disputed, imported) is some(key) {
+      intended.add((link.field, key))
+    }
+  }
+
+  for link in after {
+    if not intended.has((link.field, link.target)) { stray_fields.add(link.field) }
+  }
+
+  before.first_where(
+    link => link.stand_in is not none
+      and stray_fields.has(link.field)
+      and not is_sound(link, existing, disputed, imported)
+  )
+}
+
+// Whether a field is left with a target that isn't the destination of a link that it had.
+spec fn strays<K: Key + Copy + Owned>(
+  before: [Reference<K>],
+  after: [Reference<K>],
+  field: Text,
+  existing: Set<K>,
+  disputed: Set<K>,
+  imported: Set<K>,
+) -> Bool {
+  any link in after {
+    link.field == field and not any each in before {
+      each.field == field and destination(each, existing, disputed, imported) == link.target
+    }
+  }
+}
+
+// Finds the first moved link whose field is left without its stand-in, or with too few links.
 fn dropped_moved_link<K: Key + Copy + Owned>(
   before: [Reference<K>],
   after: [Reference<K>],
@@ -382,17 +452,20 @@ fn dropped_moved_link<K: Key + Copy + Owned>(
   claim (result is none) == every link in before {
     if link.stand_in is not none and not is_sound(link, existing, disputed, imported) {
       keeps_field(before, after, link.field, existing, disputed, imported)
+        and is_at_stand_in(link, after)
     }
   }
 
-  if before.all(link => link.stand_in is none) { return none }
+  var reached = Set<(Text, K)>()
+  for link in after { reached.add((link.field, link.target)) }
 
   needed =
     count_by_field(before, link => link.is_required or is_sound(link, existing, disputed, imported))
   left = count_by_field(after, _ => true)
   before.first_where(
-    link => link.stand_in is not none
-      and (left.get(link.field) else 0) < (needed.get(link.field) else 0)
+    link => link.stand_in is some(key)
+      and (not reached.has((link.field, key))
+        or (left.get(link.field) else 0) < (needed.get(link.field) else 0))
       and not is_sound(link, existing, disputed, imported)
   )
 }

@@ -121,6 +121,7 @@ test "a refusal says which row and why" {
     (:dropped_sound_link("boss"), "has also lost a sound boss"),
     (:changed_part_of("team"), "has changed what it's part of, in its team"),
     (:dropped_moved_link("boss"), "has lost a required boss"),
+    (:moved_to_wrong_key("boss"), "has moved its boss to the wrong key"),
   )
 
   expect "{BadClear { index: 1, fault }}"

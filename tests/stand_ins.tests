@@ -1,6 +1,6 @@
 // A required link that leads nowhere is moved to its stand-in, if that exists and isn't disputed.
 import quarantine {
-  BadClear, Cleared, Duplicates, Record, Reference, Split, optional, part_of, required,
+  BadClear, ClearFault, Cleared, Duplicates, Record, Reference, Split, optional, part_of, required,
 }
 import sim
 import tasks
@@ -157,12 +157,11 @@ fn cleared_to(before: [Reference<Text>], after: [Reference<Text>]) -> List<Row> 
   parts.accepted
 }
 
-test "a clear may point a moved link at another key, but only at a sound one" {
-  expect cleared_to([or_walk_in("c9")], [or_walk_in("c2")]) == [keyless([or_walk_in("c2")])]
-  expect cleared_to([or_walk_in("c9")], [or_walk_in("c8")]) fails BadClear {
-    index: 0,
-    fault: :left_dangling("customer"),
-  }
+test "a clear may not point a moved link at another key, sound or not" {
+  (key, fault) =
+    each(("c2", ClearFault.moved_to_wrong_key("customer")), ("c8", :left_dangling("customer")))
+
+  expect cleared_to([or_walk_in("c9")], [or_walk_in(key)]) fails BadClear { index: 0, fault }
 }
 
 test "a clear that takes a moved link out, or gives it another field, is refused" {

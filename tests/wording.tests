@@ -134,6 +134,9 @@ fn expect_written_exactly(text: Text) {
     :dropped_moved_link(text),
   ]
   for fault in faults { expect "{BadClear { index: 1, fault }}".ends_with(" {word}") }
+
+  misdirected = BadClear { index: 1, fault: :moved_to_wrong_key(text) }
+  expect "{misdirected}".ends_with(" has moved its {word} to the wrong key")
 }
 
 test "any text is written exactly, and on one line" (text: Text) { expect_written_exactly(text) }
