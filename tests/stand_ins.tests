@@ -263,6 +263,36 @@ test "a second copy of a sound link doesn't make up for a moved one" {
   expect outcome([or_misc("toys"), or_misc("y")], left.map(key => or_misc(key))) == words
 }
 
+test "one link to a stand-in is enough for all that move there" {
+  (left, words): (List<Text>, Text) = each(
+    (["misc"], "is accepted"),
+    (["misc", "misc"], "is accepted"),
+    (["misc", "toys"], "has moved its category to the wrong key"),
+  )
+
+  expect outcome([or_misc("x"), or_misc("y")], left.map(key => or_misc(key))) == words
+}
+
+test "a row that keeps its links as a set gets in, and each moved link is still listed" {
+  (categories, moved): (List<Text>, List<Text>) =
+    each((["x", "y"], ["x", "y"]), (["misc", "y"], ["y"]))
+
+  parts = quarantine.split(
+    [Set.of(categories)],
+    known_keys(),
+    row => keyless(row.map(key => or_misc(key))),
+    (edit row, link) => {
+      row.retain(key => key != link.target)
+      row.add("misc")
+    },
+    each(Duplicates.all),
+  )
+
+  expect parts.accepted == [Set<Text>.of(["misc"])]
+  expect parts.report.verdicts
+    == [:accepted(moved.map(key => Cleared { reference: or_misc(key), held: none }))]
+}
+
 fn with_stand_in(link: Reference<Text>, stand_in: Text?) -> Reference<Text> {
   tasks.isolated(() => Reference { ..link, stand_in })
 }
