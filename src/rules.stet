@@ -409,13 +409,11 @@ pub spec fn is_fit<K: Key + Copy + Owned>(
       if resolves(records, existing, duplicates, verdicts, link.target) {
         copies_of(records[index].references, link) <= copies_of(after.references, link)
       } else if link.is_required {
-        fills_field(records, existing, duplicates, verdicts, records[index], after, link.field)
-          and is_at_stand_in(link, after.references)
-          and every each in after.references {
-            if each.field == link.field {
-              is_intended(records, existing, duplicates, verdicts, records[index], each)
-            }
+        is_at_stand_in(link, after.references) and every each in after.references {
+          if each.field == link.field {
+            is_intended(records, existing, duplicates, verdicts, records[index], each)
           }
+        }
       }
     }
 }
@@ -446,24 +444,6 @@ pub spec fn is_intended<K: Key + Copy + Owned>(
         each.stand_in == link.target
       }
   }
-}
-
-// Whether a field has at least as many links `after` as it had sound and required ones `before`.
-pub spec fn fills_field<K: Key + Copy + Owned>(
-  records: [Record<K>],
-  existing: Set<K>,
-  duplicates: Duplicates,
-  verdicts: [Verdict<K>],
-  before: Record<K>,
-  after: Record<K>,
-  field: Text,
-) -> Bool {
-  opaque
-
-  before.references.count(
-    link => link.field == field
-      and (link.is_required or resolves(records, existing, duplicates, verdicts, link.target))
-  ) <= after.references.count(link => link.field == field)
 }
 
 // Whether two records are part of the same keys.

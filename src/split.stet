@@ -155,16 +155,6 @@ pub fn split<Row: Owned, K: Key + Copy + Owned>(
         var mended = row
         for link in cleared { clear(edit mended, link.reference) }
         after = describe(mended)
-        proof fields_agree(
-          records,
-          existing,
-          duplicates,
-          report.verdicts,
-          disputed,
-          imported,
-          records[index],
-          after,
-        )
         prove every link in records[index].references {
           if link.is_required and link.stand_in is none {
             is_sound(link, existing, disputed, imported)
@@ -242,8 +232,7 @@ fn clear_fault<K: Key + Copy + Owned>(
         if is_sound(link, existing, disputed, imported) {
           copies_of(before.references, link) <= copies_of(after.references, link)
         } else if link.stand_in is not none {
-          keeps_field(before.references, after.references, link.field, existing, disputed, imported)
-            and is_at_stand_in(link, after.references)
+          is_at_stand_in(link, after.references)
             and not strays(
               before.references, after.references, link.field, existing, disputed, imported,
             )
@@ -441,7 +430,8 @@ spec fn strays<K: Key + Copy + Owned>(
   }
 }
 
-// Finds the first moved link whose field is left without its stand-in, or with too few links.
+// Finds the first moved link whose field is left without its stand-in. One link there is enough for
+// all that move to it.
 fn dropped_moved_link<K: Key + Copy + Owned>(
   before: [Reference<K>],
   after: [Reference<K>],
@@ -451,76 +441,15 @@ fn dropped_moved_link<K: Key + Copy + Owned>(
 ) -> Reference<K>? {
   claim (result is none) == every link in before {
     if link.stand_in is not none and not is_sound(link, existing, disputed, imported) {
-      keeps_field(before, after, link.field, existing, disputed, imported)
-        and is_at_stand_in(link, after)
+      is_at_stand_in(link, after)
     }
   }
 
-  var reached = Set<(Text, K)>()
-  for link in after { reached.add((link.field, link.target)) }
-
-  needed =
-    count_by_field(before, link => link.is_required or is_sound(link, existing, disputed, imported))
-  left = count_by_field(after, _ => true)
+  var left = Set<(Text, K)>()
+  for link in after { left.add((link.field, link.target)) }
   before.first_where(
     link => link.stand_in is some(key)
-      and (not reached.has((link.field, key))
-        or (left.get(link.field) else 0) < (needed.get(link.field) else 0))
+      and not left.has((link.field, key))
       and not is_sound(link, existing, disputed, imported)
   )
-}
-
-// Whether a field is left with as many links as it had sound and required ones.
-spec fn keeps_field<K: Key + Copy + Owned>(
-  before: [Reference<K>],
-  after: [Reference<K>],
-  field: Text,
-  existing: Set<K>,
-  disputed: Set<K>,
-  imported: Set<K>,
-) -> Bool {
-  opaque
-
-  before.count(
-    link => link.field == field
-      and (link.is_required or is_sound(link, existing, disputed, imported))
-  ) <= after.count(link => link.field == field)
-}
-
-// The links that are sound are those that resolve, so a field has as many of either.
-proof fn fields_agree<K: Key + Copy + Owned>(
-  records: [Record<K>],
-  existing: Set<K>,
-  duplicates: Duplicates,
-  verdicts: [Verdict<K>],
-  disputed: Set<K>,
-  imported: Set<K>,
-  before: Record<K>,
-  after: Record<K>,
-) {
-  require every link in before.references {
-    is_sound(link, existing, disputed, imported)
-      == resolves(records, existing, duplicates, verdicts, link.target)
-  }
-
-  claim every field: Text {
-    keeps_field(before.references, after.references, field, existing, disputed, imported)
-      == fills_field(records, existing, duplicates, verdicts, before, after, field)
-  }
-}
-
-fn count_by_field<K: Key + Copy + Owned>(
-  links: [Reference<K>],
-  is_counted: pure fn(Reference<K>) -> Bool,
-) -> Map<Text, Int> {
-  claim every field: Text {
-    (result.get(field) else 0) == links.count(link => link.field == field and is_counted(link))
-  }
-
-  var counts = Map<Text, Int>()
-  for link in links {
-    if is_counted(link) { counts.increment(link.field) }
-  }
-
-  counts
 }

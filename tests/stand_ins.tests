@@ -172,18 +172,23 @@ test "a clear that takes a moved link out, or gives it another field, is refused
   }
 }
 
-test "another link with the same field doesn't make up for a moved one" {
-  (other, left) = each(
-    (or_walk_in("c8"), or_walk_in("walk-in")),
-    (or_walk_in("walk-in"), or_walk_in("walk-in")),
-    (optional<Text>("customer", "c2"), optional<Text>("customer", "c2")),
+test "another link with the same field only makes up for a moved one if it's at the stand-in" {
+  (other, left, is_enough) = each(
+    (or_walk_in("c8"), or_walk_in("walk-in"), true),
+    (or_walk_in("walk-in"), or_walk_in("walk-in"), true),
+    (optional<Text>("customer", "c2"), optional<Text>("customer", "c2"), false),
   )
 
+  before = [or_walk_in("c9"), other]
   both = [left, or_walk_in("walk-in")]
-  expect cleared_to([or_walk_in("c9"), other], both) == [keyless(both)]
-  expect cleared_to([or_walk_in("c9"), other], [left]) fails BadClear {
-    index: 0,
-    fault: :dropped_moved_link("customer"),
+  expect cleared_to(before, both) == [keyless(both)]
+  if is_enough {
+    expect cleared_to(before, [left]) == [keyless([left])]
+  } else {
+    expect cleared_to(before, [left]) fails BadClear {
+      index: 0,
+      fault: :dropped_moved_link("customer"),
+    }
   }
 }
 
