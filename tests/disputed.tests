@@ -36,7 +36,40 @@ test "an invalid record disputes its key too, and is named if it's the first" {
   ]
 
   expect quarantine.check(records, just_c7(), :hold_all).verdicts
-    == [:held(:depends(to_c7(), 1)), :held(:invalid("the name is blank")), :held(:exists("c7"))]
+    == [:held(:depends(to_c7(), 1)), :held(:exists("c7")), :held(:exists("c7"))]
+}
+
+fn nameless_customers() -> List<Record<Text>> {
+  [
+    Record { key: "c7", problem: "the name is blank" },
+    keyed("o1", [to_c7()]),
+    Record { key: "c8", problem: "the name is blank" },
+  ]
+}
+
+fn explained(records: [Record<Text>], duplicates: Duplicates) -> List<Text> {
+  report = quarantine.check(records, just_c7(), duplicates)
+  List.filled_by(records.size, index => report.explain(index, line))
+}
+
+test "an invalid record says that its key is disputed, and shows its problem once that's mended" {
+  var records = nameless_customers()
+  expect explained(records, :hold_all) == [
+    `line 1 has the key "c7", which already exists`,
+    `line 2 requires line 1 as its customer, which has the key "c7", which already exists`,
+    "line 3 is invalid: the name is blank",
+  ]
+
+  records[0].key = "c70"
+  expect explained(records, :hold_all)[0] == "line 1 is invalid: the name is blank"
+}
+
+test "with keep_first, an invalid record gives its problem even if its key exists" {
+  expect explained(nameless_customers(), :keep_first) == [
+    "line 1 is invalid: the name is blank",
+    "line 2 is accepted",
+    "line 3 is invalid: the name is blank",
+  ]
 }
 
 test "an update that's described without a key disputes nothing" {
