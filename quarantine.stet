@@ -120,6 +120,13 @@ pub fn check<K: Key + Copy + Owned>(
     }
   }
 
+  // With `:hold_all`, nothing hides a dispute: each record whose key exists says so in its cause.
+  claim every index, record in records {
+    if duplicates is :hold_all and record.key is some(key) and existing.has(key) {
+      result.verdicts[index] == :held(:exists(key))
+    }
+  }
+
   // A link is listed only if it leads nowhere. It's optional, or else it has a stand-in that
   // exists, and that couldn't mean a new record instead.
   claim every index, record in records {
