@@ -26,12 +26,13 @@
     *part of* reference can't have one.
 12. In the rows that come back, every moved link is at the stand-in that the report gives, even if
     my `clear` slips.
+13. Under `:hold_all`, every record with a disputed key says so in its cause.
 
 ## Other rules
-- A record has one cause, even if it has several faults. It's the first that applies of: invalid,
-  an existing key, a dangling reference (the first listed), a shared key under `:hold_all` or rule
-  10, falling with another record, and a key that an earlier record keeps. The first four are
-  faults of its own.
+- A record has one cause, even if it has several faults. It's the first that applies of: a disputed
+  key, invalid, an existing key, a dangling reference (the first listed), a shared key under
+  `:hold_all` or rule 10, falling with another record, and a key that an earlier record keeps. The
+  first five are faults of its own.
 - A record falls with one that it requires or is part of (`:depends`), with one of its parts
   (`:includes`), or with another part of a key that has no whole (`:goes_with`). If several of those
   apply, it's given the one that rejection reaches first, in this order:

@@ -64,7 +64,8 @@ pub type Duplicates =
   // document, they're all held back, since nothing says whose parts are whose.
   | keep_first
   // Hold them all back, even if only one is sound, since a reference could mean any of them. If
-  // the key exists, it's disputed, and a reference to it leads nowhere.
+  // the key exists, it's disputed: that's the cause of each record that has it, even an invalid
+  // one, and a reference to it leads nowhere.
   | hold_all
 
 // Decides which records can be imported beside those that have the `existing` keys.
@@ -239,8 +240,10 @@ fn own_fault<K: Key + Copy + Owned>(
 ) -> Cause<K>? {
   claim if result is some(cause) {
     match cause {
-      :invalid(problem) => record.problem == problem
-      :exists(key) => record.problem is none and record.key == key and existing.has(key)
+      :invalid(problem) => record.problem == problem and not disputes(record, existing, duplicates)
+      :exists(key) => record.key == key
+        and existing.has(key)
+        and (duplicates is :hold_all or record.problem is none)
       :dangling(link) => is_admissible(record, existing)
         and link == record.references.first_where(
           each => needs_unknown_key(each, existing, duplicates, groups)
@@ -255,8 +258,13 @@ fn own_fault<K: Key + Copy + Owned>(
     }
   }
 
+  // A dispute outranks a problem. Whoever deleted the record for its problem alone would send its
+  // references to the existing one.
+  if record.key is some(key) and existing.has(key) {
+    if duplicates is :hold_all or record.problem is none { return :exists(key) }
+  }
+
   if record.problem is some(problem) { return :invalid(problem) }
-  if record.key is some(key) and existing.has(key) { return :exists(key) }
   for reference in record.references {
     if not needs_target(reference, existing, duplicates, groups) { continue }
     if not groups.of_key.has(reference.target) and not existing.has(reference.target) {

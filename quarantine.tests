@@ -189,13 +189,15 @@ test "with hold_all, an invalid record still makes its key ambiguous" {
     == [:held(:invalid("bad")), :held(:duplicate(1, 0))]
 }
 
-test "a record with several faults is given the first of invalid, exists and dangling" {
+test "a record with several faults is given the first of disputed, invalid, exists and dangling" {
+  (duplicates, first) =
+    each((Duplicates.keep_first, Cause<Int>.invalid("bad")), (:hold_all, :exists(1)))
   records = [
     Record { ..record(1, [8]), problem: "bad" },
     record(1, [8]),
     record(2, [7, 8]),
     record(2),
   ]
-  expect check(records, Set.of([1]), each(Duplicates.all)).verdicts[..3]
-    == [:held(:invalid("bad")), :held(:exists(1)), :held(:dangling(to(7)))]
+  expect check(records, Set.of([1]), duplicates).verdicts[..3]
+    == [:held(first), :held(:exists(1)), :held(:dangling(to(7)))]
 }

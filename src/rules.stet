@@ -36,6 +36,15 @@ pub spec fn is_new_and_existing<K: Key + Copy + Owned>(
   existing.has(key) and any record in records { record.key == key }
 }
 
+// Whether a record's own key is disputed.
+pub spec fn disputes<K: Key + Copy + Owned>(
+  record: Record<K>,
+  existing: Set<K>,
+  duplicates: Duplicates,
+) -> Bool {
+  duplicates is :hold_all and record.key is some(key) and existing.has(key)
+}
+
 // Whether a link ties its record to its target: it's required, and has no stand-in that exists and
 // isn't disputed.
 pub spec fn binds<K: Key + Copy + Owned>(
@@ -229,8 +238,8 @@ pub spec fn ranks_first<K: Key + Copy + Owned>(
   if not 0 <= index < records.size { return false }
   record = records[index]
   match cause {
-    :invalid(_) => true
-    :exists(_) => record.problem is none
+    :invalid(_) => not disputes(record, existing, duplicates)
+    :exists(_) => duplicates is :hold_all or record.problem is none
     :dangling(link) => is_admissible(record, existing)
       and link
         == record.references.first_where(each => dangles(records, existing, duplicates, each))

@@ -105,6 +105,7 @@ fn Batch.is_unmet(self, accepted: [Int], record: Record<Int>, link: Reference<In
 // The first fault that a record has whatever becomes of the others.
 fn Batch.own_fault(self, index: Int) -> Cause<Int>? {
   record = @records[index]
+  if record.key is some(key) and @is_disputed(key) { return :exists(key) }
   if record.problem is some(problem) { return :invalid(problem) }
   if record.key is some(key) and @existing.has(key) { return :exists(key) }
   for link in record.references {
