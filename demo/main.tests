@@ -22,3 +22,30 @@ test "the demo keeps Ann's loop, and explains the rest" {
       + "invalid: the name is blank",
   ]
 }
+
+fn order(id: Int, customer: Int = 1) -> Row { :order(Order { id, customer }) }
+
+fn item(order: Int, product: Text = "kettle") -> Row { :item(Item { order, product }) }
+
+fn known_ids() -> Set<Id> { Set.of([Id.customer(1), :product("kettle")]) }
+
+test "an order is held back by a bad item, or by being sent twice" {
+  rows = [
+    order(10),
+    item(10),
+    item(10, "kettel"),
+    order(11),
+    item(11),
+    order(12),
+    item(12),
+    order(12),
+    item(12),
+  ]
+
+  parts = quarantine.split(rows, known_ids(), describe, clear)
+  expect parts.accepted == [order(11), item(11)]
+  expect parts.report.explain(0, line)
+    == `line 1 includes line 3, which requires product("kettel") as its product, which doesn't exist`
+
+  expect parts.report.explain(5, line) == "line 6 has the key order(12), as line 8 does"
+}
