@@ -49,3 +49,33 @@ test "an order is held back by a bad item, or by being sent twice" {
 
   expect parts.report.explain(5, line) == "line 6 has the key order(12), as line 8 does"
 }
+
+fn any_order_or_item() -> Row {
+  id = each(10, 11)
+  each(order(id), order(id, customer: 2), item(id), item(id, "kettel"))
+}
+
+fn belongs_to(row: Row, id: Int) -> Bool {
+  match row {
+    :order(order) => order.id == id
+    :item(item) => item.order == id
+    :customer(_) | :address(_) => false
+  }
+}
+
+test "an order and its items all get in if they're sound and it's sent once, or else none does" {
+  rows = List.filled_by(each(1..=4), _ => any_order_or_item())
+  parts = quarantine.split(rows, known_ids(), describe, clear)
+  for id in [10, 11] {
+    sent = rows.filter(row => belongs_to(row, id))
+    imported = parts.accepted.filter(row => belongs_to(row, id))
+    if sent.all(row => row is :order(_)) {
+      // With no items to mix up, the first sound copy keeps the key.
+      expect imported == sent.filter(row => row == order(id)).first_items(1)
+    } else if sent.filter(row => row != item(id)) == [order(id)] {
+      expect imported == sent
+    } else {
+      expect imported.is_empty()
+    }
+  }
+}
