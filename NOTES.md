@@ -55,3 +55,4 @@
 - A line feed's escape is `\n`. The other ASCII controls are written like `\x0d`, and U+0080 to
   U+009F, U+2028 and U+2029 like `\u{85}`.
 - A distinct Text is a text key. A key whose type has its own `text` isn't, so it gets no quotes.
+- In the demo, an order and its items get in together or not at all.

@@ -1,5 +1,5 @@
 // Imports a shop's customers, their addresses, their orders and the orders' items.
-import quarantine { Record, Reference, optional, required }
+import quarantine { Record, Reference, optional, part_of, required }
 
 // A case for each kind of row that can be referred to.
 type Id = customer(Int) | address(Int) | order(Int) | product(Text)
@@ -31,10 +31,11 @@ fn describe(row: Row) -> Record<Id> {
       key: :order(order.id),
       references: [required("customer", :customer(order.customer))],
     }
+    // An item is part of its order, so that they get in together or not at all.
     :item(item) => Record {
       key: none,
       references: [
-        required("order", :order(item.order)),
+        part_of("order", :order(item.order)),
         required("product", :product(item.product)),
       ],
     }
@@ -53,18 +54,24 @@ fn batch() -> List<Row> {
     :customer(Customer { id: 2, name: "", home: 2 }),
     :address(Address { id: 2, customer: 2 }),
     :order(Order { id: 10, customer: 1 }),
-    :order(Order { id: 10, customer: 1 }),
-    :order(Order { id: 11, customer: 2 }),
     :item(Item { order: 10, product: "kettle" }),
-    :item(Item { order: 10, product: "kettel" }),
-    :item(Item { order: 11, product: "kettle" }),
+    :item(Item { order: 10, product: "mug" }),
+    :order(Order { id: 11, customer: 1 }),
+    :item(Item { order: 11, product: "mug" }),
+    :item(Item { order: 11, product: "kettel" }),
+    :order(Order { id: 12, customer: 2 }),
+    :item(Item { order: 12, product: "kettle" }),
+    :order(Order { id: 13, customer: 1 }),
+    :item(Item { order: 13, product: "mug" }),
+    :order(Order { id: 13, customer: 1 }),
+    :item(Item { order: 13, product: "mug" }),
   ]
 }
 
 fn line(index: Size) -> Text { "line {index + 1}" }
 
 fn main() {
-  existing = Set.of([Id.product("kettle")])
+  existing = Set.of([Id.product("kettle"), :product("mug")])
   parts = quarantine.split(batch(), existing, describe, clear)
 
   Console.print("Accepted:")

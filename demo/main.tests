@@ -1,6 +1,6 @@
 import system { FakeLog, FakeStdout }
 
-test "the demo keeps Ann's loop, and explains the rest" {
+test "the demo keeps Ann's loop and her one sound order, and explains the rest" {
   var stdout = FakeStdout.new()
   code = with Console = edit stdout, Log = FakeLog.new() { main() }
   expect code == 0
@@ -10,16 +10,24 @@ test "the demo keeps Ann's loop, and explains the rest" {
     `  address(Address { id: 1, customer: 1 })`,
     `  order(Order { id: 10, customer: 1 })`,
     `  item(Item { order: 10, product: "kettle" })`,
+    `  item(Item { order: 10, product: "mug" })`,
     "Cleared:",
     "  the referrer on line 1",
     "Held back:",
     "  line 3 is invalid: the name is blank",
     "  line 4 requires line 3 as its customer, which is invalid: the name is blank",
-    "  line 6 has the key order(10), as line 5 does",
-    "  line 7 requires line 3 as its customer, which is invalid: the name is blank",
-    `  line 9 requires product("kettel") as its product, which doesn't exist`,
-    "  line 10 requires line 7 as its order, which requires line 3 as its customer, which is "
+    `  line 8 includes line 10, which requires product("kettel") as its product, which doesn't `
+      + "exist",
+    "  line 9 requires line 8 as its order, which includes line 10, which requires "
+      + `product("kettel") as its product, which doesn't exist`,
+    `  line 10 requires product("kettel") as its product, which doesn't exist`,
+    "  line 11 requires line 3 as its customer, which is invalid: the name is blank",
+    "  line 12 requires line 11 as its order, which requires line 3 as its customer, which is "
       + "invalid: the name is blank",
+    "  line 13 has the key order(13), as line 15 does",
+    "  line 14 requires line 13 as its order, which has the key order(13), as line 15 does",
+    "  line 15 has the key order(13), as line 13 does",
+    "  line 16 requires line 13 as its order, which has the key order(13), as line 15 does",
   ]
 }
 
