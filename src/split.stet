@@ -161,6 +161,16 @@ pub fn split<Row: Owned, K: Key + Copy + Owned>(
           }
         }
 
+        proof strays_agree(
+          records,
+          existing,
+          duplicates,
+          report.verdicts,
+          disputed,
+          imported,
+          records[index],
+          after,
+        )
         if clear_fault(records[index], cleared, after, existing, disputed, imported)
             is some(fault) {
           // No row is refused that's fit to import. A claim can't say so, as it can't call `clear`.
@@ -397,13 +407,26 @@ fn misdirected_link<K: Key + Copy + Owned>(
   }
 
   var intended = Set<(Text, K)>(), stray_fields = Set<Text>()
-  for link in before {
+  for at, link in before {
+    invariant every other in after {
+      intended.has((other.field, other.target)) == any each in before[..at] {
+        each.field == other.field
+          and destination(each, existing, disputed, imported) == other.target
+      }
+    }
+
     if destination(link, existing, disputed, imported) is some(key) {
       intended.add((link.field, key))
     }
   }
 
-  for link in after {
+  for at, link in after {
+    invariant every other in before {
+      stray_fields.has(other.field) == any each in after[..at] {
+        each.field == other.field and not intended.has((each.field, each.target))
+      }
+    }
+
     if not intended.has((link.field, link.target)) { stray_fields.add(link.field) }
   }
 
@@ -430,6 +453,32 @@ spec fn strays<K: Key + Copy + Owned>(
   }
 }
 
+// The links that are sound are those that resolve, so a field strays just if it has a link that
+// wasn't intended.
+proof fn strays_agree<K: Key + Copy + Owned>(
+  records: [Record<K>],
+  existing: Set<K>,
+  duplicates: Duplicates,
+  verdicts: [Verdict<K>],
+  disputed: Set<K>,
+  imported: Set<K>,
+  before: Record<K>,
+  after: Record<K>,
+) {
+  require every link in before.references {
+    is_sound(link, existing, disputed, imported)
+      == resolves(records, existing, duplicates, verdicts, link.target)
+  }
+
+  claim every link in before.references {
+    strays(before.references, after.references, link.field, existing, disputed, imported)
+      == any each in after.references {
+        each.field == link.field
+          and not is_intended(records, existing, duplicates, verdicts, before, each)
+      }
+  }
+}
+
 // Finds the first moved link whose field is left without its stand-in. One link there is enough for
 // all that move to it.
 fn dropped_moved_link<K: Key + Copy + Owned>(
@@ -446,7 +495,16 @@ fn dropped_moved_link<K: Key + Copy + Owned>(
   }
 
   var left = Set<(Text, K)>()
-  for link in after { left.add((link.field, link.target)) }
+  for at, link in after {
+    invariant every other in before {
+      if other.stand_in is some(key) {
+        left.has((other.field, key)) == is_at_stand_in(other, after[..at])
+      }
+    }
+
+    left.add((link.field, link.target))
+  }
+
   before.first_where(
     link => link.stand_in is some(key)
       and not left.has((link.field, key))
