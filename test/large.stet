@@ -85,6 +85,7 @@ fn main() {
   run_hub()
   run_documents()
   run_stand_ins()
+  run_merge()
 }
 
 fn item(order: Int, is_bad: Bool = false) -> Record<Text> {
@@ -158,5 +159,24 @@ fn run_hub() {
   Console.print("one row with a million links: {Clock.monotonic() - start}")
   if parts.accepted.size != size or parts.accepted[0].references.size != size - 1 {
     panic("the row with a million links should lose just one")
+  }
+}
+
+// One row has a million links to missing keys, and its `clear` merges them all at their stand-in.
+fn run_merge() {
+  row = Record { key: key(0), references: List.filled_by(size, n => or_walk_in("customer", n + 1)) }
+
+  start = Clock.monotonic()
+  parts = quarantine.split(
+    [row],
+    Set<Text>.of(["walk-in"]),
+    record => record,
+    (edit record, link) => { record.references = [required(link.field, "walk-in")] },
+  )
+
+  Console.print("one row with a million links that merge: {Clock.monotonic() - start}")
+  :accepted(moved) = parts.report.verdicts[0] else panic("the row whose links merge should get in")
+  if moved.size != size or parts.accepted[0].references.size != 1 {
+    panic("a million moved links should all be listed, and leave just one")
   }
 }
