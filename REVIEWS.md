@@ -134,3 +134,6 @@ These come on top of the eleven above, and I saw them all. The package keeps its
     requires the one before, and the first dangles. `check` took 0.04 s, and asking `chain` for each
     row's root took 164 s. README.md warns of that, but `explain` only gives the root in words, so a
     caller has to follow the verdicts and remember the roots. Should the report offer them?
+
+## The owner's answers, 2027-01-07
+Cases 1, 4, 8, 9 and 12 were faults, and are mended. The others stand as built.
