@@ -9,8 +9,8 @@
    can be moved holds nothing back. An import that breaks rule 7, 9 or 10 doesn't count as
    consistent.
 5. A link is cleared only if I made it optional and it leads nowhere, and I am told which. That
-   holds of the rows that `split` returns too, even if my own `clear` slips. But a field's links that
-   move to one stand-in may merge, with each other or with a link that's there already.
+   holds of the rows that `split` returns too, even if my own `clear` slips. But a field's links
+   that move to one stand-in may merge, with each other or with a link that's there already.
 6. Every record that is held back has a true chain of causes, which never circles and ends at
    something I can mend.
 7. Under `:hold_all`, no accepted record keeps a reference to a key that both an existing record and

@@ -53,7 +53,8 @@ test "an order is held back by a bad item, or by being sent twice" {
   parts = quarantine.split(rows, known_ids(), describe, clear)
   expect parts.accepted == [order(11), item(11)]
   expect parts.report.explain(0, line)
-    == `line 1 includes line 3, which requires product("kettel") as its product, which doesn't exist`
+    == "line 1 includes line 3, which requires "
+      + `product("kettel") as its product, which doesn't exist`
 
   expect parts.report.explain(5, line) == "line 6 has the key order(12), as line 8 does"
 }

@@ -1,12 +1,12 @@
 #!/bin/sh
-# Callers copy README.md's stand-in example, so this runs its own code on other orders and customers.
+# Callers copy README.md's stand-in example, so this runs its code on other orders and customers.
 set -eu
 mkdir -p tmp
 trap 'rm -f tmp/stand_in_example.stet tmp/stand_in_example.tests' EXIT
 
 # Takes the block that gives a stand-in, and turns the two lists in its `main` into parameters.
 awk '
-  /^```/ { if (is_code && block ~ /stand_in:/) printf "%s", block; is_code = /stet/; block = ""; next }
+  /^```/ { if (block ~ /^import.*stand_in:/) printf "%s", block; block = ""; next }
   { block = block $0 "\n" }
 ' README.md | sed \
   -e 's|^import local/quarantine|import quarantine|' \
