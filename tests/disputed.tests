@@ -1,17 +1,6 @@
 // Under `:hold_all`, a key is disputed if it exists and a record of the batch also has it.
 import quarantine { BadClear, Cleared, Duplicates, Record, Reference, optional, required }
-
-fn line(index: Size) -> Text { "line {index + 1}" }
-
-fn keyed(key: Text, references: [Reference<Text>] = []) -> Record<Text> {
-  Record { key, references }
-}
-
-fn as_is(record: Record<Text>) -> Record<Text> { record }
-
-fn unlink(edit record: Record<Text>, link: Reference<Text>) {
-  record.references.retain(reference => reference != link)
-}
+import ./helpers { keyed, line, mend, parted }
 
 fn to_c7() -> Reference<Text> { required("customer", "c7") }
 
@@ -93,29 +82,39 @@ fn customers() -> List<Record<Text>> { [keyed("c7"), keyed("c9", [referrer(), pa
 fn c7_and_c8() -> Set<Text> { Set.of(["c7", "c8"]) }
 
 test "an optional link to a disputed key is cleared and reported" {
-  parts = quarantine.split(customers(), c7_and_c8(), as_is, unlink, :hold_all)
+  parts = parted(customers(), ["c7", "c8"], :hold_all)
   expect parts.accepted == [keyed("c9", [partner()])]
   expect parts.report.verdicts[1] == :accepted([Cleared { reference: referrer(), held: 0 }])
 
-  kept = quarantine.split(customers(), c7_and_c8(), as_is, unlink, :keep_first)
+  kept = parted(customers(), ["c7", "c8"], :keep_first)
   expect kept.accepted == [customers()[1]] and kept.report.verdicts[1] == :accepted([])
 }
 
 test "a clear that leaves a link to a disputed key, or puts it back, is refused" {
   puts_it_back = each(false, true)
-  expect quarantine.split(customers(), c7_and_c8(), as_is, (edit record, link) => {
-    if puts_it_back {
-      unlink(edit record, link)
-      record.references.push(referrer())
-    }
-  }, :hold_all) fails BadClear { index: 1, fault: :left_dangling("referrer") }
+  expect quarantine.split(
+    customers(),
+    c7_and_c8(),
+    row => row,
+    (edit record, link) => {
+      if puts_it_back {
+        mend(edit record, link)
+        record.references.push(referrer())
+      }
+    },
+    :hold_all,
+  ) fails BadClear { index: 1, fault: :left_dangling("referrer") }
 }
 
 fn redirect_to_c7(duplicates: Duplicates) -> List<Record<Text>> {
   rows = [keyed("c7"), keyed("c9", [optional("referrer", "nobody")])]
-  parts = quarantine.split(rows, just_c7(), as_is, (edit record, _) => {
-    record.references = [referrer()]
-  }, duplicates)
+  parts = quarantine.split(
+    rows,
+    just_c7(),
+    row => row,
+    (edit record, _) => { record.references = [referrer()] },
+    duplicates,
+  )
 
   parts.accepted
 }
@@ -135,7 +134,7 @@ test "a merged shop's orders only go to existing customers with keep_first" {
     }
   }
 
-  existing = Set.of(List.filled_by(1_000, index => "c{index + 1}"))
-  parts = quarantine.split(rows, existing, as_is, unlink, duplicates)
+  existing = List.filled_by(1_000, index => "c{index + 1}")
+  parts = parted(rows, existing, duplicates)
   expect parts.accepted.size == accepted and parts.held.size == held
 }

@@ -2,18 +2,7 @@
 import quarantine {
   BadClear, Cleared, Duplicates, Record, Reference, Report, optional, part_of, required,
 }
-
-fn line(index: Size) -> Text { "line {index + 1}" }
-
-fn keyed(key: Text, references: [Reference<Text>] = []) -> Record<Text> {
-  Record { key, references }
-}
-
-fn in_order(key: Text) -> Reference<Text> { part_of("order", key) }
-
-fn item(order: Text, problem: Text? = none) -> Record<Text> {
-  Record { key: none, references: [in_order(order)], problem }
-}
+import ./helpers { in_order, item, keyed, line }
 
 fn checked(records: [Record<Text>], existing: [Text], duplicates: Duplicates) -> Report<Text> {
   quarantine.check(records, Set.of(existing), duplicates)

@@ -1,36 +1,13 @@
 // A required link that leads nowhere is moved to its stand-in, if that exists and isn't disputed.
 import quarantine {
-  BadClear, ClearFault, Cleared, Duplicates, Record, Reference, Split, optional, part_of, required,
+  BadClear, ClearFault, Cleared, Duplicates, Record, Reference, optional, part_of, required,
 }
 import sim
 import tasks
-
-type Row = Record<Text>
-
-fn line(index: Size) -> Text { "line {index + 1}" }
-
-fn keyed(key: Text, references: [Reference<Text>] = []) -> Row { Record { key, references } }
-
-fn keyless(references: [Reference<Text>]) -> Row { Record { key: none, references } }
-
-fn or_walk_in(customer: Text) -> Reference<Text> {
-  required("customer", customer, stand_in: "walk-in")
-}
-
-fn mend(edit row: Row, link: Reference<Text>) {
-  at = row.references.find(link) else panic("a listed link is one of its row's")
-  match link.stand_in {
-    some(key) => row.references[at].target = key
-    none => _ = row.references.remove(at)
-  }
-}
-
-fn parted(rows: [Row], duplicates: Duplicates, existing: [Text] = ["walk-in"]) -> Split<Row, Text> {
-  quarantine.split(rows, Set.of(existing), row => row, mend, duplicates)
-}
+import ./helpers { Row, keyed, keyless, line, mend, or_misc, or_walk_in, parted }
 
 test "a link to a missing key is moved to its stand-in" {
-  parts = parted([keyed("o1", [or_walk_in("c9")])], each(Duplicates.all))
+  parts = parted([keyed("o1", [or_walk_in("c9")])], ["walk-in"], each(Duplicates.all))
   expect parts.report.verdicts == [:accepted([Cleared { reference: or_walk_in("c9"), held: none }])]
   expect parts.accepted == [keyed("o1", [or_walk_in("walk-in")])]
 }
@@ -38,7 +15,7 @@ test "a link to a missing key is moved to its stand-in" {
 test "a stand-in plays no part if the target resolves" {
   rows = [keyed("c1"), keyless([or_walk_in("c1")]), keyless([or_walk_in("c2")])]
   existing: List<Text> = each(["walk-in", "c2"], ["c2"])
-  parts = parted(rows, each(Duplicates.all), existing)
+  parts = parted(rows, existing, each(Duplicates.all))
   expect parts.report.verdicts == [:accepted([]), :accepted([]), :accepted([])]
   expect parts.accepted == rows
 }
@@ -53,7 +30,7 @@ fn nameless_sale() -> List<Row> {
 }
 
 test "a moved link stops rejection, and a link without a stand-in doesn't" {
-  parts = parted(nameless_sale(), each(Duplicates.all))
+  parts = parted(nameless_sale(), ["walk-in"], each(Duplicates.all))
   expect parts.accepted == [keyed("o1", [or_walk_in("walk-in")]), nameless_sale()[2]]
   expect parts.report.verdicts[1] == :accepted([Cleared { reference: or_walk_in("c1"), held: 0 }])
   expect parts.report.explain(3, line)
@@ -63,14 +40,14 @@ test "a moved link stops rejection, and a link without a stand-in doesn't" {
 test "a row that something else holds back keeps its old target" {
   var rows = nameless_sale()
   rows[2].problem = "the quantity is 0"
-  parts = parted(rows, each(Duplicates.all))
+  parts = parted(rows, ["walk-in"], each(Duplicates.all))
   expect parts.held.map(held => held.row) == rows
   expect parts.report.explain(1, line)
     == "line 2 includes line 3, which is invalid: the quantity is 0"
 }
 
 test "a reference whose stand-in doesn't exist is a plain required one" {
-  parts = parted([keyed("o1", [or_walk_in("c9")])], each(Duplicates.all), existing: [])
+  parts = parted([keyed("o1", [or_walk_in("c9")])], [], each(Duplicates.all))
   expect parts.accepted.is_empty()
   expect parts.report.explain(0, line)
     == `line 1 requires "c9" as its customer, which doesn't exist`
@@ -78,7 +55,7 @@ test "a reference whose stand-in doesn't exist is a plain required one" {
 
 test "so is one whose stand-in is only in the batch" {
   rows = nameless_sale() + [keyless([or_walk_in("c9")]), keyed("walk-in")]
-  parts = parted(rows, each(Duplicates.all), existing: [])
+  parts = parted(rows, [], each(Duplicates.all))
   expect parts.accepted == [keyed("walk-in")]
   expect parts.report.verdicts[1] == :held(:depends(or_walk_in("c1"), 0))
   expect parts.report.verdicts[4] == :held(:dangling(or_walk_in("c9")))
@@ -86,21 +63,21 @@ test "so is one whose stand-in is only in the batch" {
 
 test "so is one whose stand-in is disputed" {
   rows = [keyed("walk-in"), keyless([or_walk_in("c9")]), keyless([or_walk_in("walk-in")])]
-  expect parted(rows, :hold_all).report.verdicts == [
+  expect parted(rows, ["walk-in"], :hold_all).report.verdicts == [
     :held(:exists("walk-in")),
     :held(:dangling(or_walk_in("c9"))),
     :held(:depends(or_walk_in("walk-in"), 0)),
   ]
 
-  expect parted(rows, :keep_first).accepted == [rows[2], rows[2]]
+  expect parted(rows, ["walk-in"], :keep_first).accepted == [rows[2], rows[2]]
 }
 
 test "a link to a shared key is only moved if no record keeps that key" {
   rows = [keyed("c1"), keyed("c1"), keyless([or_walk_in("c1")])]
-  expect parted(rows, :keep_first).report.verdicts
+  expect parted(rows, ["walk-in"], :keep_first).report.verdicts
     == [:accepted([]), :held(:duplicate("c1", 0)), :accepted([])]
 
-  expect parted(rows, :hold_all).report.verdicts == [
+  expect parted(rows, ["walk-in"], :hold_all).report.verdicts == [
     :held(:duplicate("c1", 1)),
     :held(:duplicate("c1", 0)),
     :accepted([Cleared { reference: or_walk_in("c1"), held: 0 }]),
@@ -109,13 +86,13 @@ test "a link to a shared key is only moved if no record keeps that key" {
 
 test "a link to a disputed key is moved" {
   rows = [keyed("c1"), keyless([or_walk_in("c1")])]
-  expect parted(rows, :keep_first, ["walk-in", "c1"]).report.verdicts[1] == :accepted([])
-  expect parted(rows, :hold_all, ["walk-in", "c1"]).report.verdicts[1]
+  expect parted(rows, ["walk-in", "c1"], :keep_first).report.verdicts[1] == :accepted([])
+  expect parted(rows, ["walk-in", "c1"], :hold_all).report.verdicts[1]
     == :accepted([Cleared { reference: or_walk_in("c1"), held: 0 }])
 }
 
 test "a moved link doesn't cost its record a shared key" {
-  parts = parted([keyed("o1", [or_walk_in("c9")]), keyed("o1")], :keep_first)
+  parts = parted([keyed("o1", [or_walk_in("c9")]), keyed("o1")], ["walk-in"], :keep_first)
   expect parts.accepted == [keyed("o1", [or_walk_in("walk-in")])]
 }
 
@@ -124,7 +101,7 @@ fn gift_order() -> Row {
 }
 
 test "moved links are listed among the cleared ones, in the record's order" {
-  parts = parted([gift_order()], each(Duplicates.all))
+  parts = parted([gift_order()], ["walk-in"], each(Duplicates.all))
   listed = gift_order().references.map(reference => Cleared { reference, held: none })
   expect parts.report.verdicts == [:accepted(listed)]
   expect parts.accepted == [keyless([or_walk_in("walk-in")])]
@@ -205,8 +182,6 @@ test "a clear may not move a sound link to its stand-in" {
     fault: :dropped_sound_link("customer"),
   }
 }
-
-fn or_misc(category: Text) -> Reference<Text> { required("category", category, stand_in: "misc") }
 
 fn known_keys() -> Set<Text> { Set.of(["c1", "walk-in", "toys", "misc"]) }
 

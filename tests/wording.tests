@@ -1,7 +1,6 @@
 // How keys, problems, fields and names are written in an explanation or a `BadClear`.
 import quarantine { BadClear, ClearFault, Record, required }
-
-fn line(index: Size) -> Text { "line {index + 1}" }
+import ./helpers { line }
 
 // Explains a lone record whose boss is missing.
 fn missing_boss<K: Key + Copy + Owned + Shown>(boss: K) -> Text {
