@@ -1,6 +1,7 @@
 // Compares what `split` makes of a cleared row with the rules in README.md and NOTES.md, for every
 // small row and whatever links its `clear` may leave.
-import quarantine { BadClear, ClearFault, Duplicates, Record, Reference, optional, required }
+import quarantine { ClearFault, Record, Reference, optional, required }
+import ./helpers { fault_of }
 
 type Link = Reference<Int>
 
@@ -44,21 +45,6 @@ fn expected_fault(before: [Link], after: [Link]) -> ClearFault? {
   none
 }
 
-fn given_fault(before: [Link], after: [Link], duplicates: Duplicates) -> ClearFault? {
-  parts = quarantine.split(
-    [Record<Int> { key: none, references: before }],
-    Set.of(existing),
-    row => row,
-    (edit row, _) => { row.references = after },
-    duplicates,
-  ) catch BadClear { fault, .. } {
-    return fault
-  }
-
-  expect parts.accepted.map(row => row.references) == [copy after]
-  none
-}
-
 // Every list of up to three links, each of which is one of the choices in either of two fields.
 fn short_lists(choices: [Link]) -> List<List<Link>> {
   links = choices + choices.map(link => Reference { ..link, field: "b" })
@@ -74,7 +60,6 @@ fn short_lists(choices: [Link]) -> List<List<Link>> {
 
 test "a cleared row is accepted, or refused for the fault and field that the rules give" {
   set_time_limit(120s)
-  duplicates = each(Duplicates.all)
   befores = short_lists([
     required("a", 1, stand_in: 3),
     optional("a", 2),
@@ -85,6 +70,6 @@ test "a cleared row is accepted, or refused for the fault and field that the rul
 
   before = each(befores.filter(links => links.any(link => link.target == missing)))
   for after in short_lists((existing + [missing]).map(key => required("a", key))) {
-    expect given_fault(before, after, duplicates) == expected_fault(before, after)
+    expect fault_of(before, after, existing) == expected_fault(before, after)
   }
 }

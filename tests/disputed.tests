@@ -1,6 +1,6 @@
 // Under `:hold_all`, a key is disputed if it exists and a record of the batch also has it.
 import quarantine { BadClear, Cleared, Duplicates, Record, Reference, optional, required }
-import ./helpers { keyed, line, mend, parted }
+import ./helpers { cleared_to, keyed, line, mend, parted }
 
 fn to_c7() -> Reference<Text> { required("customer", "c7") }
 
@@ -106,22 +106,14 @@ test "a clear that leaves a link to a disputed key, or puts it back, is refused"
   ) fails BadClear { index: 1, fault: :left_dangling("referrer") }
 }
 
-fn redirect_to_c7(duplicates: Duplicates) -> List<Record<Text>> {
-  rows = [keyed("c7"), keyed("c9", [optional("referrer", "nobody")])]
-  parts = quarantine.split(
-    rows,
-    just_c7(),
-    row => row,
-    (edit record, _) => { record.references = [referrer()] },
-    duplicates,
-  )
-
-  parts.accepted
-}
-
 test "a clear may not point a broken link at a disputed key" {
-  expect redirect_to_c7(:hold_all) fails BadClear { index: 1, fault: :left_dangling("referrer") }
-  expect redirect_to_c7(:keep_first) == [keyed("c9", [referrer()])]
+  rows = [keyed("c7"), keyed("c9", [optional("referrer", "nobody")])]
+  expect cleared_to([referrer()], rows, ["c7"], :hold_all) fails BadClear {
+    index: 1,
+    fault: :left_dangling("referrer"),
+  }
+
+  expect cleared_to([referrer()], rows, ["c7"], :keep_first) == [keyed("c9", [referrer()])]
 }
 
 test "a merged shop's orders only go to existing customers with keep_first" {

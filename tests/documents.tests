@@ -2,7 +2,7 @@
 import quarantine {
   BadClear, Cleared, Duplicates, Record, Reference, Report, optional, part_of, required,
 }
-import ./helpers { in_order, item, keyed, line }
+import ./helpers { Row, cleared_to, in_order, item, keyed, keyless, line }
 
 fn checked(records: [Record<Text>], existing: [Text], duplicates: Duplicates) -> Report<Text> {
   quarantine.check(records, Set.of(existing), duplicates)
@@ -173,22 +173,14 @@ test "going with another part counts as a link when an explanation skips to its 
 
 fn gift() -> Reference<Text> { optional("gift", "g1") }
 
-// Splits two lines of o1. The first has a gift to clear, and `clear` leaves it with these links.
-fn cleared_to(links: [Reference<Text>], duplicates: Duplicates) -> List<Record<Text>> {
-  rows = [Record { key: none, references: [in_order("o1"), gift()] }, item("o1")]
-  parts = quarantine.split(
-    rows,
-    Set<Text>.of(["o1", "o2"]),
-    row => row,
-    (edit row, _) => { row.references = links },
-    duplicates,
-  )
+// Two lines of o1, of which the first has a gift to clear.
+fn gift_lines() -> List<Row> { [keyless([in_order("o1"), gift()]), item("o1")] }
 
-  parts.accepted
-}
+const orders: List<Text> = ["o1", "o2"]
 
 test "clearing a part's optional link leaves its document whole" {
-  expect cleared_to([in_order("o1")], each(Duplicates.all)) == [item("o1"), item("o1")]
+  expect cleared_to([in_order("o1")], gift_lines(), orders, each(Duplicates.all))
+    == [item("o1"), item("o1")]
 }
 
 test "a clear that takes a row out of its document, or moves it to another, is refused" {
@@ -200,7 +192,7 @@ test "a clear that takes a row out of its document, or moves it to another, is r
     [],
   )
 
-  expect cleared_to(links, each(Duplicates.all)) fails BadClear {
+  expect cleared_to(links, gift_lines(), orders, each(Duplicates.all)) fails BadClear {
     index: 0,
     fault: :changed_part_of("order"),
   }
@@ -208,15 +200,16 @@ test "a clear that takes a row out of its document, or moves it to another, is r
 
 test "a clear that puts a row into another document is refused" {
   order: Reference<Text> = each(in_order("o1"), required("order", "o1"))
-  expect cleared_to(
-    [order, part_of("bundle", each("o2", "nowhere"))],
-    each(Duplicates.all),
-  ) fails BadClear { index: 0, fault: :changed_part_of("bundle") }
+  links = [order, part_of("bundle", each("o2", "nowhere"))]
+  expect cleared_to(links, gift_lines(), orders, each(Duplicates.all)) fails BadClear {
+    index: 0,
+    fault: :changed_part_of("bundle"),
+  }
 }
 
 test "a clear may add a link to a key that the row is already part of" {
   links: List<Reference<Text>> = [part_of("bundle", "o1"), in_order("o1")]
-  expect cleared_to(links, each(Duplicates.all))[0].references == links
+  expect cleared_to(links, gift_lines(), orders, each(Duplicates.all))[0].references == links
 }
 
 test "an update that's part of its own key stands or falls with its new lines" {

@@ -1,5 +1,5 @@
 // What several files of tests share. Their rows are records, which describe themselves.
-import quarantine { Duplicates, Record, Reference, Split, part_of, required }
+import quarantine { BadClear, ClearFault, Duplicates, Record, Reference, Split, part_of, required }
 
 pub type Row = Record<Text>
 
@@ -35,4 +35,48 @@ pub fn mend(edit row: Row, link: Reference<Text>) {
 // Splits a batch with `mend` as its `clear`.
 pub fn parted(rows: [Row], existing: [Text], duplicates: Duplicates) -> Split<Row, Text> {
   quarantine.split(rows, Set.of(existing), row => row, mend, duplicates)
+}
+
+// Splits a batch with a `clear` that overwrites a row's links with `links`, and returns the
+// accepted rows.
+pub fn cleared_to<K: Key + Copy + Owned>(
+  links: [Reference<K>],
+  rows: [Record<K>],
+  existing: [K],
+  duplicates: Duplicates,
+) -> List<Record<K>> {
+  parts = quarantine.split(
+    rows,
+    Set.of(existing),
+    row => row,
+    (edit row, _) => { row.references = links },
+    duplicates,
+  )
+
+  parts.accepted
+}
+
+// The fault that a lone row is refused for, if it had the links `before` and `clear` leaves it with
+// those `after`. If there's none, the row has to come back with just those links. Both choices for
+// duplicates have to give the same answer.
+pub fn fault_of<K: Key + Copy + Owned>(
+  before: [Reference<K>],
+  after: [Reference<K>],
+  existing: [K],
+) -> ClearFault? {
+  rows = [Record<K> { key: none, references: before }]
+  var faults = List<ClearFault?>()
+  for duplicates in Duplicates.all {
+    accepted = cleared_to(after, rows, existing, duplicates) catch BadClear { index, fault } {
+      expect index == 0
+      faults.push(fault)
+      continue
+    }
+
+    expect accepted == [Record<K> { key: none, references: after }]
+    faults.push(none)
+  }
+
+  expect faults[0] == faults[1]
+  faults[0]
 }

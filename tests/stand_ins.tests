@@ -4,7 +4,7 @@ import quarantine {
 }
 import sim
 import tasks
-import ./helpers { Row, keyed, keyless, line, mend, or_misc, or_walk_in, parted }
+import ./helpers { Row, fault_of, keyed, keyless, line, mend, or_misc, or_walk_in, parted }
 
 test "a link to a missing key is moved to its stand-in" {
   parts = parted([keyed("o1", [or_walk_in("c9")])], ["walk-in"], each(Duplicates.all))
@@ -122,31 +122,18 @@ test "a clear that leaves a moved link as it was is refused" {
     == "after its links were cleared, the row at index 0 still has a dangling customer"
 }
 
-// Splits one row that has the links `before`, and that `clear` leaves with the links `after`.
-fn cleared_to(before: [Reference<Text>], after: [Reference<Text>]) -> List<Row> {
-  parts = quarantine.split(
-    [keyless(before)],
-    Set<Text>.of(["walk-in", "c2"]),
-    row => row,
-    (edit row, _) => { row.references = after },
-  )
-
-  parts.accepted
-}
+const known_keys: List<Text> = ["c1", "c2", "walk-in", "toys", "misc"]
 
 test "a clear may not point a moved link at another key, sound or not" {
   (key, fault) =
     each(("c2", ClearFault.moved_to_wrong_key("customer")), ("c8", :left_dangling("customer")))
 
-  expect cleared_to([or_walk_in("c9")], [or_walk_in(key)]) fails BadClear { index: 0, fault }
+  expect fault_of([or_walk_in("c9")], [or_walk_in(key)], known_keys) == fault
 }
 
 test "a clear that takes a moved link out, or gives it another field, is refused" {
   left: List<Reference<Text>> = each([], [required("seller", "walk-in")])
-  expect cleared_to(gift_order().references, left) fails BadClear {
-    index: 0,
-    fault: :dropped_moved_link("customer"),
-  }
+  expect fault_of(gift_order().references, left, known_keys) == :dropped_moved_link("customer")
 }
 
 test "another link with the same field only makes up for a moved one if it's at the stand-in" {
@@ -158,99 +145,76 @@ test "another link with the same field only makes up for a moved one if it's at 
 
   before = [or_walk_in("c9"), other]
   both = [left, or_walk_in("walk-in")]
-  expect cleared_to(before, both) == [keyless(both)]
+  expect fault_of(before, both, known_keys) is none
   if is_enough {
-    expect cleared_to(before, [left]) == [keyless([left])]
+    expect fault_of(before, [left], known_keys) is none
   } else {
-    expect cleared_to(before, [left]) fails BadClear {
-      index: 0,
-      fault: :dropped_moved_link("customer"),
-    }
+    expect fault_of(before, [left], known_keys) == :dropped_moved_link("customer")
   }
 }
 
 test "a broken optional link may go, even if it shares its field with a moved one" {
   left = [or_walk_in("walk-in")]
-  expect cleared_to([optional("customer", "c8"), or_walk_in("c9")], left) == [keyless(left)]
+  expect fault_of([optional("customer", "c8"), or_walk_in("c9")], left, known_keys) is none
 }
 
 test "a clear may not move a sound link to its stand-in" {
   left: List<Reference<Text>> =
     each([or_walk_in("walk-in"), or_walk_in("walk-in")], [or_walk_in("walk-in")])
-  expect cleared_to([or_walk_in("c9"), or_walk_in("c2")], left) fails BadClear {
-    index: 0,
-    fault: :dropped_sound_link("customer"),
-  }
-}
-
-fn known_keys() -> Set<Text> { Set.of(["c1", "walk-in", "toys", "misc"]) }
-
-// Says what becomes of one row that has the links `before`, if `clear` leaves it with those
-// `after`.
-fn outcome(before: [Reference<Text>], after: [Reference<Text>]) -> Text {
-  parts = quarantine.split(
-    [keyless(before)],
-    known_keys(),
-    row => row,
-    (edit row, _) => { row.references = after },
-    each(Duplicates.all),
-  ) catch refusal {
-    return "{refusal}".trim_prefix("after its links were cleared, the row at index 0 ")
-  }
-
-  expect parts.accepted == [keyless(after)]
-  "is accepted"
+  expect fault_of([or_walk_in("c9"), or_walk_in("c2")], left, known_keys)
+    == :dropped_sound_link("customer")
 }
 
 test "a moved link has to end up at its stand-in" {
-  (left, words): (List<Text>, Text) = each(
-    (["walk-in"], "is accepted"),
-    (["c1"], "has moved its customer to the wrong key"),
-    (["walk-in", "c1"], "has moved its customer to the wrong key"),
-    ([], "has lost a required customer"),
-    (["c8"], "still has a dangling customer"),
+  (left, fault): (List<Text>, ClearFault?) = each(
+    (["walk-in"], none),
+    (["c1"], :moved_to_wrong_key("customer")),
+    (["walk-in", "c1"], :moved_to_wrong_key("customer")),
+    ([], :dropped_moved_link("customer")),
+    (["c8"], :left_dangling("customer")),
   )
 
-  expect outcome([or_walk_in("c9")], left.map(key => or_walk_in(key))) == words
+  expect fault_of([or_walk_in("c9")], left.map(key => or_walk_in(key)), known_keys) == fault
 }
 
 test "each field is held to its own stand-in, and an optional link's field to none" {
   before = [or_walk_in("c9"), or_misc("x"), optional("gift", "g1")]
-  expect outcome(before, [or_walk_in("walk-in"), or_misc("misc"), optional("gift", "toys")])
-    == "is accepted"
+  moved = [or_walk_in("walk-in"), or_misc("misc"), optional("gift", "toys")]
+  expect fault_of(before, moved, known_keys) is none
 
-  expect outcome(before, [or_walk_in("misc"), or_misc("walk-in")])
-    == "has moved its customer to the wrong key"
+  expect fault_of(before, [or_walk_in("misc"), or_misc("walk-in")], known_keys)
+    == :moved_to_wrong_key("customer")
 
-  expect outcome(before, [or_misc("toys")]) == "has moved its category to the wrong key"
+  expect fault_of(before, [or_misc("toys")], known_keys) == :moved_to_wrong_key("category")
 }
 
 test "a broken optional link can't be pointed elsewhere if it shares a moved link's field" {
   before = [optional("customer", "c8"), or_walk_in("c9")]
-  expect outcome(before, [optional("customer", "c1"), or_walk_in("walk-in")])
-    == "has moved its customer to the wrong key"
+  expect fault_of(before, [optional("customer", "c1"), or_walk_in("walk-in")], known_keys)
+    == :moved_to_wrong_key("customer")
 }
 
 test "a second copy of a sound link doesn't make up for a moved one" {
-  (left, words): (List<Text>, Text) = each(
-    (["toys", "misc"], "is accepted"),
-    (["misc", "toys"], "is accepted"),
-    (["toys"], "has lost a required category"),
-    (["toys", "toys"], "has lost a required category"),
-    (["misc"], "has also lost a sound category"),
+  (left, fault): (List<Text>, ClearFault?) = each(
+    (["toys", "misc"], none),
+    (["misc", "toys"], none),
+    (["toys"], :dropped_moved_link("category")),
+    (["toys", "toys"], :dropped_moved_link("category")),
+    (["misc"], :dropped_sound_link("category")),
   )
 
-  expect outcome([or_misc("toys"), or_misc("y")], left.map(key => or_misc(key))) == words
+  expect fault_of([or_misc("toys"), or_misc("y")], left.map(key => or_misc(key)), known_keys)
+    == fault
 }
 
 test "one link to a stand-in is enough for all that move there" {
-  (left, words): (List<Text>, Text) = each(
-    (["misc"], "is accepted"),
-    (["misc", "misc"], "is accepted"),
-    (["misc", "toys"], "has moved its category to the wrong key"),
+  (left, fault): (List<Text>, ClearFault?) = each(
+    (["misc"], none),
+    (["misc", "misc"], none),
+    (["misc", "toys"], :moved_to_wrong_key("category")),
   )
 
-  expect outcome([or_misc("x"), or_misc("y")], left.map(key => or_misc(key))) == words
+  expect fault_of([or_misc("x"), or_misc("y")], left.map(key => or_misc(key)), known_keys) == fault
 }
 
 test "a row that keeps its links as a set gets in, and each moved link is still listed" {
@@ -259,7 +223,7 @@ test "a row that keeps its links as a set gets in, and each moved link is still 
 
   parts = quarantine.split(
     [Set.of(categories)],
-    known_keys(),
+    Set.of(known_keys),
     row => keyless(row.map(key => or_misc(key))),
     (edit row, link) => {
       row.retain(key => key != link.target)
