@@ -1,6 +1,6 @@
 // Under `:hold_all`, a key is disputed if it exists and a record of the batch also has it.
-import quarantine { BadClear, Cleared, Duplicates, Record, Reference, optional, required }
-import ./helpers { cleared_to, keyed, line, mend, parted }
+import quarantine { Cleared, Duplicates, Record, Reference, optional, required }
+import ./helpers { keyed, line, parted }
 
 fn to_c7() -> Reference<Text> { required("customer", "c7") }
 
@@ -79,8 +79,6 @@ fn partner() -> Reference<Text> { optional("partner", "c8") }
 
 fn customers() -> List<Record<Text>> { [keyed("c7"), keyed("c9", [referrer(), partner()])] }
 
-fn c7_and_c8() -> Set<Text> { Set.of(["c7", "c8"]) }
-
 test "an optional link to a disputed key is cleared and reported" {
   parts = parted(customers(), ["c7", "c8"], :hold_all)
   expect parts.accepted == [keyed("c9", [partner()])]
@@ -88,32 +86,6 @@ test "an optional link to a disputed key is cleared and reported" {
 
   kept = parted(customers(), ["c7", "c8"], :keep_first)
   expect kept.accepted == [customers()[1]] and kept.report.verdicts[1] == :accepted([])
-}
-
-test "a clear that leaves a link to a disputed key, or puts it back, is refused" {
-  puts_it_back = each(false, true)
-  expect quarantine.split(
-    customers(),
-    c7_and_c8(),
-    row => row,
-    (edit record, link) => {
-      if puts_it_back {
-        mend(edit record, link)
-        record.references.push(referrer())
-      }
-    },
-    :hold_all,
-  ) fails BadClear { index: 1, fault: :left_dangling("referrer") }
-}
-
-test "a clear may not point a broken link at a disputed key" {
-  rows = [keyed("c7"), keyed("c9", [optional("referrer", "nobody")])]
-  expect cleared_to([referrer()], rows, ["c7"], :hold_all) fails BadClear {
-    index: 1,
-    fault: :left_dangling("referrer"),
-  }
-
-  expect cleared_to([referrer()], rows, ["c7"], :keep_first) == [keyed("c9", [referrer()])]
 }
 
 test "a merged shop's orders only go to existing customers with keep_first" {

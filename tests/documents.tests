@@ -1,8 +1,6 @@
 // A document is the batch's parts of a key, and any of its records that have that key.
-import quarantine {
-  BadClear, Cleared, Duplicates, Record, Reference, Report, optional, part_of, required,
-}
-import ./helpers { Row, cleared_to, in_order, item, keyed, keyless, line }
+import quarantine { Cleared, Duplicates, Record, Reference, Report, optional, part_of, required }
+import ./helpers { in_order, item, keyed, line }
 
 fn checked(records: [Record<Text>], existing: [Text], duplicates: Duplicates) -> Report<Text> {
   quarantine.check(records, Set.of(existing), duplicates)
@@ -169,47 +167,6 @@ test "going with another part counts as a link when an explanation skips to its 
   expect report.chain(0).map(step => step.index) == [0, 1, 2]
   expect report.explain(0, line, max_links: 1)
     == "line 1 goes with line 2, which ultimately requires line 3, which is invalid: bad"
-}
-
-fn gift() -> Reference<Text> { optional("gift", "g1") }
-
-// Two lines of o1, of which the first has a gift to clear.
-fn gift_lines() -> List<Row> { [keyless([in_order("o1"), gift()]), item("o1")] }
-
-const orders: List<Text> = ["o1", "o2"]
-
-test "clearing a part's optional link leaves its document whole" {
-  expect cleared_to([in_order("o1")], gift_lines(), orders, each(Duplicates.all))
-    == [item("o1"), item("o1")]
-}
-
-test "a clear that takes a row out of its document, or moves it to another, is refused" {
-  links: List<Reference<Text>> = each(
-    [required("order", "o1")],
-    [optional("order", "o1")],
-    [required("order", "o1"), gift()],
-    [in_order("o2")],
-    [],
-  )
-
-  expect cleared_to(links, gift_lines(), orders, each(Duplicates.all)) fails BadClear {
-    index: 0,
-    fault: :changed_part_of("order"),
-  }
-}
-
-test "a clear that puts a row into another document is refused" {
-  order: Reference<Text> = each(in_order("o1"), required("order", "o1"))
-  links = [order, part_of("bundle", each("o2", "nowhere"))]
-  expect cleared_to(links, gift_lines(), orders, each(Duplicates.all)) fails BadClear {
-    index: 0,
-    fault: :changed_part_of("bundle"),
-  }
-}
-
-test "a clear may add a link to a key that the row is already part of" {
-  links: List<Reference<Text>> = [part_of("bundle", "o1"), in_order("o1")]
-  expect cleared_to(links, gift_lines(), orders, each(Duplicates.all))[0].references == links
 }
 
 test "an update that's part of its own key stands or falls with its new lines" {

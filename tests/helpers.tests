@@ -1,5 +1,7 @@
 // What several files of tests share. Their rows are records, which describe themselves.
-import quarantine { BadClear, ClearFault, Duplicates, Record, Reference, Split, part_of, required }
+import quarantine {
+  BadClear, ClearFault, Duplicates, Record, Reference, Split, optional, part_of, required,
+}
 
 pub type Row = Record<Text>
 
@@ -21,6 +23,10 @@ pub fn or_walk_in(customer: Text) -> Reference<Text> {
 
 pub fn or_misc(category: Text) -> Reference<Text> {
   required("category", category, stand_in: "misc")
+}
+
+pub fn gift_order() -> Row {
+  keyless([optional("gift", "g1"), or_walk_in("c9"), optional("seller", "s1")])
 }
 
 // A `clear` that does its job: it moves a link that has a stand-in, and takes any other out.

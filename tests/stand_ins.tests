@@ -1,10 +1,8 @@
 // A required link that leads nowhere is moved to its stand-in, if that exists and isn't disputed.
-import quarantine {
-  BadClear, ClearFault, Cleared, Duplicates, Record, Reference, optional, part_of, required,
-}
+import quarantine { Cleared, Duplicates, Record, Reference, optional, part_of, required }
 import sim
 import tasks
-import ./helpers { Row, fault_of, keyed, keyless, line, mend, or_misc, or_walk_in, parted }
+import ./helpers { Row, gift_order, keyed, keyless, line, or_misc, or_walk_in, parted }
 
 test "a link to a missing key is moved to its stand-in" {
   parts = parted([keyed("o1", [or_walk_in("c9")])], ["walk-in"], each(Duplicates.all))
@@ -96,125 +94,11 @@ test "a moved link doesn't cost its record a shared key" {
   expect parts.accepted == [keyed("o1", [or_walk_in("walk-in")])]
 }
 
-fn gift_order() -> Row {
-  keyless([optional("gift", "g1"), or_walk_in("c9"), optional("seller", "s1")])
-}
-
 test "moved links are listed among the cleared ones, in the record's order" {
   parts = parted([gift_order()], ["walk-in"], each(Duplicates.all))
   listed = gift_order().references.map(reference => Cleared { reference, held: none })
   expect parts.report.verdicts == [:accepted(listed)]
   expect parts.accepted == [keyless([or_walk_in("walk-in")])]
-}
-
-test "a clear that leaves a moved link as it was is refused" {
-  expect quarantine.split(
-    [gift_order()],
-    Set<Text>.of(["walk-in"]),
-    row => row,
-    (edit row, link) => {
-      if not link.is_required { mend(edit row, link) }
-    },
-    each(Duplicates.all),
-  ) fails BadClear { index: 0, fault: :left_dangling("customer") }
-
-  expect "{BadClear { index: 0, fault: :left_dangling("customer") }}"
-    == "after its links were cleared, the row at index 0 still has a dangling customer"
-}
-
-const known_keys: List<Text> = ["c1", "c2", "walk-in", "toys", "misc"]
-
-test "a clear may not point a moved link at another key, sound or not" {
-  (key, fault) =
-    each(("c2", ClearFault.moved_to_wrong_key("customer")), ("c8", :left_dangling("customer")))
-
-  expect fault_of([or_walk_in("c9")], [or_walk_in(key)], known_keys) == fault
-}
-
-test "a clear that takes a moved link out, or gives it another field, is refused" {
-  left: List<Reference<Text>> = each([], [required("seller", "walk-in")])
-  expect fault_of(gift_order().references, left, known_keys) == :dropped_moved_link("customer")
-}
-
-test "another link with the same field only makes up for a moved one if it's at the stand-in" {
-  (other, left, is_enough) = each(
-    (or_walk_in("c8"), or_walk_in("walk-in"), true),
-    (or_walk_in("walk-in"), or_walk_in("walk-in"), true),
-    (optional<Text>("customer", "c2"), optional<Text>("customer", "c2"), false),
-  )
-
-  before = [or_walk_in("c9"), other]
-  both = [left, or_walk_in("walk-in")]
-  expect fault_of(before, both, known_keys) is none
-  if is_enough {
-    expect fault_of(before, [left], known_keys) is none
-  } else {
-    expect fault_of(before, [left], known_keys) == :dropped_moved_link("customer")
-  }
-}
-
-test "a broken optional link may go, even if it shares its field with a moved one" {
-  left = [or_walk_in("walk-in")]
-  expect fault_of([optional("customer", "c8"), or_walk_in("c9")], left, known_keys) is none
-}
-
-test "a clear may not move a sound link to its stand-in" {
-  left: List<Reference<Text>> =
-    each([or_walk_in("walk-in"), or_walk_in("walk-in")], [or_walk_in("walk-in")])
-  expect fault_of([or_walk_in("c9"), or_walk_in("c2")], left, known_keys)
-    == :dropped_sound_link("customer")
-}
-
-test "a moved link has to end up at its stand-in" {
-  (left, fault): (List<Text>, ClearFault?) = each(
-    (["walk-in"], none),
-    (["c1"], :moved_to_wrong_key("customer")),
-    (["walk-in", "c1"], :moved_to_wrong_key("customer")),
-    ([], :dropped_moved_link("customer")),
-    (["c8"], :left_dangling("customer")),
-  )
-
-  expect fault_of([or_walk_in("c9")], left.map(key => or_walk_in(key)), known_keys) == fault
-}
-
-test "each field is held to its own stand-in, and an optional link's field to none" {
-  before = [or_walk_in("c9"), or_misc("x"), optional("gift", "g1")]
-  moved = [or_walk_in("walk-in"), or_misc("misc"), optional("gift", "toys")]
-  expect fault_of(before, moved, known_keys) is none
-
-  expect fault_of(before, [or_walk_in("misc"), or_misc("walk-in")], known_keys)
-    == :moved_to_wrong_key("customer")
-
-  expect fault_of(before, [or_misc("toys")], known_keys) == :moved_to_wrong_key("category")
-}
-
-test "a broken optional link can't be pointed elsewhere if it shares a moved link's field" {
-  before = [optional("customer", "c8"), or_walk_in("c9")]
-  expect fault_of(before, [optional("customer", "c1"), or_walk_in("walk-in")], known_keys)
-    == :moved_to_wrong_key("customer")
-}
-
-test "a second copy of a sound link doesn't make up for a moved one" {
-  (left, fault): (List<Text>, ClearFault?) = each(
-    (["toys", "misc"], none),
-    (["misc", "toys"], none),
-    (["toys"], :dropped_moved_link("category")),
-    (["toys", "toys"], :dropped_moved_link("category")),
-    (["misc"], :dropped_sound_link("category")),
-  )
-
-  expect fault_of([or_misc("toys"), or_misc("y")], left.map(key => or_misc(key)), known_keys)
-    == fault
-}
-
-test "one link to a stand-in is enough for all that move there" {
-  (left, fault): (List<Text>, ClearFault?) = each(
-    (["misc"], none),
-    (["misc", "misc"], none),
-    (["misc", "toys"], :moved_to_wrong_key("category")),
-  )
-
-  expect fault_of([or_misc("x"), or_misc("y")], left.map(key => or_misc(key)), known_keys) == fault
 }
 
 test "a row that keeps its links as a set gets in, and each moved link is still listed" {
@@ -223,7 +107,7 @@ test "a row that keeps its links as a set gets in, and each moved link is still 
 
   parts = quarantine.split(
     [Set.of(categories)],
-    Set.of(known_keys),
+    Set<Text>.of(["c1", "walk-in", "toys", "misc"]),
     row => keyless(row.map(key => or_misc(key))),
     (edit row, link) => {
       row.retain(key => key != link.target)

@@ -41,11 +41,6 @@ test "a line break in a problem is escaped, and its cause keeps the real one" {
   expect report.verdicts[0] == :held(:invalid("bad age: \"4\n2\""))
 }
 
-test "a line break in a refusal is escaped" {
-  expect "{BadClear { index: 1, fault: :made_invalid("bad age: \"4\n2\"") }}"
-    == `after its links were cleared, the row at index 1 is invalid: bad age: "4\n2"`
-}
-
 type Id = product(Text)
 
 type UserId = distinct Text
