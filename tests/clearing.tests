@@ -1,10 +1,14 @@
 // What a caller's `clear` may do to a row, and what `split` refuses with a `BadClear`.
-import quarantine { BadClear, ClearFault, Duplicates, Reference, optional, part_of, required }
+import quarantine {
+  BadClear, ClearFault, Duplicates, Record, Reference, optional, part_of, required,
+}
 import ./clearing_model { Link, expected_fault, missing }
 import ./helpers {
   Row, cleared_to, fault_of, gift_order, in_order, item, keyed, keyless, mend, or_misc, or_walk_in,
 }
 import ./people { Person, describe, existing, people, unfriend }
+
+fn gift() -> Reference<Text> { optional("gift", "g1") }
 
 // Keys, problems and sound links
 
@@ -85,6 +89,16 @@ test "a clear that takes out one of two equal links is refused" {
   }) fails BadClear { index: 0, fault: :dropped_sound_link("friend") }
 }
 
+test "a clear may make a sound link optional, repeat it and add another" {
+  before: List<Reference<Text>> = [required("customer", "c1"), gift()]
+  after: List<Reference<Text>> = [
+    optional("customer", "c1"),
+    optional("customer", "c1"),
+    required("seller", "c2"),
+  ]
+  expect fault_of(before, after, ["c1", "c2"]) is none
+}
+
 // Disputed keys
 
 fn referrer() -> Reference<Text> { optional("referrer", "c7") }
@@ -117,8 +131,6 @@ test "a clear may not point a broken link at a disputed key" {
 }
 
 // Documents
-
-fn gift() -> Reference<Text> { optional("gift", "g1") }
 
 // Two lines of o1, of which the first has a gift to clear.
 fn gift_lines() -> List<Row> { [keyless([in_order("o1"), gift()]), item("o1")] }
@@ -269,6 +281,62 @@ test "one link to a stand-in is enough for all that move there" {
   )
 
   expect fault_of([or_misc("x"), or_misc("y")], left.map(key => or_misc(key)), known_keys) == fault
+}
+
+data Sale { customer: Text, number: Int }
+
+test "moving a link that's part of its row's key is refused" {
+  sales = [Sale { customer: "c1", number: 1 }, Sale { customer: "c9", number: 1 }]
+  expect quarantine.split(
+    sales,
+    Set<Text>.of(["c1", "walk-in"]),
+    sale => keyed("{sale.customer}/{sale.number}", [or_walk_in(sale.customer)]),
+    (edit sale, _) => { sale.customer = "walk-in" },
+    each(Duplicates.all),
+  ) fails BadClear { index: 1, fault: :changed_key }
+}
+
+// Several faults at once
+
+test "a row with five faults is refused for the first that's left, in their ranking" {
+  (slips_mended, fault) = each(
+    (0, ClearFault.changed_key),
+    (1, :made_invalid("bad")),
+    (2, :changed_part_of("order")),
+    (3, :left_dangling("gift")),
+    (4, :dropped_sound_link("customer")),
+  )
+
+  expect quarantine.split(
+    [keyed("l1", [in_order("o1"), required("customer", "c1"), gift()])],
+    Set<Text>.of(["o1", "c1"]),
+    row => row,
+    (edit row, link) => {
+      if slips_mended < 1 { row.key = "l2" }
+      if slips_mended < 2 { row.problem = "bad" }
+      if slips_mended < 3 { row.references.retain(other => other.field != "order") }
+      if slips_mended >= 4 { mend(edit row, link) }
+      row.references.retain(other => other.field != "customer")
+    },
+    each(Duplicates.all),
+  ) fails BadClear { index: 0, fault }
+}
+
+test "of several rows that a clear leaves unfit, the first that would be accepted is named" {
+  rows = [
+    Record { ..keyless([gift()]), problem: "bad" },
+    keyless(),
+    keyless([gift()]),
+    keyless([gift()]),
+  ]
+
+  expect quarantine.split(
+    rows,
+    Set(),
+    row => row,
+    (edit _, _) => {},
+    each(Duplicates.all),
+  ) fails BadClear { index: 2, fault: :left_dangling("gift") }
 }
 
 // Every small row, against a model

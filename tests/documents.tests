@@ -1,6 +1,6 @@
 // A document is the batch's parts of a key, and any of its records that have that key.
 import quarantine { Cleared, Duplicates, Record, Reference, Report, optional, part_of, required }
-import ./helpers { in_order, item, keyed, line }
+import ./helpers { in_order, item, keyed, keyless, line }
 
 fn checked(records: [Record<Text>], existing: [Text], duplicates: Duplicates) -> Report<Text> {
   quarantine.check(records, Set.of(existing), duplicates)
@@ -173,4 +173,20 @@ test "an update that's part of its own key stands or falls with its new lines" {
   update = Record<Text> { key: none, references: [part_of("id", "o1")] }
   expect accepted(checked([update, item("o1")], ["o1"], each(Duplicates.all))) == [1, 2]
   expect accepted(checked([update, item("o1", "bad")], ["o1"], each(Duplicates.all))).is_empty()
+}
+
+test "a line whose order key is mistyped or left out doesn't hold its order back" {
+  duplicates = each(Duplicates.all)
+  var records = [keyed("o1"), item("o1"), item("o1 ")]
+  report = checked(records, [], duplicates)
+  expect accepted(report) == [1, 2]
+  expect report.explain(2, line) == `line 3 requires "o1 " as its order, which doesn't exist`
+
+  records[2] = Record { key: none, problem: "bad" }
+  expect accepted(checked(records, [], duplicates)) == [1, 2]
+}
+
+test "two updates of one key are both accepted" {
+  update = keyless([part_of("id", "o1")])
+  expect accepted(checked([update, update], ["o1"], each(Duplicates.all))) == [1, 2]
 }

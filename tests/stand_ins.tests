@@ -89,6 +89,18 @@ test "a link to a disputed key is moved" {
     == :accepted([Cleared { reference: or_walk_in("c1"), held: 0 }])
 }
 
+test "a link to the empty key is only moved if the record with that key is held back" {
+  duplicates = each(Duplicates.all)
+  var rows = [keyed(""), keyed("o1", [or_walk_in("")])]
+  parts = parted(rows, ["walk-in"], duplicates)
+  expect parts.accepted == rows and parts.report.verdicts == [:accepted([]), :accepted([])]
+
+  rows[0].problem = "the id is blank"
+  moved = parted(rows, ["walk-in"], duplicates)
+  expect moved.accepted == [keyed("o1", [or_walk_in("walk-in")])]
+  expect moved.report.verdicts[1] == :accepted([Cleared { reference: or_walk_in(""), held: 0 }])
+}
+
 test "a moved link doesn't cost its record a shared key" {
   parts = parted([keyed("o1", [or_walk_in("c9")]), keyed("o1")], ["walk-in"], :keep_first)
   expect parts.accepted == [keyed("o1", [or_walk_in("walk-in")])]
