@@ -1,11 +1,10 @@
-// Compares the package with the spec's own words, by trying every subset of a small batch, and with
-// the rules in NOTES.md on which cause a record is given.
-import quarantine { Cause, Cleared, Duplicates, Record, Reference, Report, Step }
-import random
+// A slow model of `check`, which calls none of its code. It follows the spec's own words, by trying
+// every subset of a small batch, and the rules in NOTES.md on which cause a record is given.
+import quarantine { Cause, Cleared, Duplicates, Record, Reference, Step }
 
-type Batch { records: List<Record<Int>>, existing: Set<Int>, duplicates: Duplicates }
+pub data Batch { records: List<Record<Int>>, existing: Set<Int>, duplicates: Duplicates }
 
-fn Batch.with_key(self, key: Int) -> List<Int> {
+pub fn Batch.with_key(self, key: Int) -> List<Int> {
   List.filled_by(@records.size, index => index).filter(index => @records[index].key == key)
 }
 
@@ -24,7 +23,7 @@ fn Batch.binds(self, link: Reference<Int>) -> Bool {
   not @resolves([], stand_in)
 }
 
-fn Batch.parts_of(self, key: Int) -> List<Int> {
+pub fn Batch.parts_of(self, key: Int) -> List<Int> {
   List
     .filled_by(@records.size, index => index)
     .filter(index => @records[index].references.any(link => link.is_part and link.target == key))
@@ -64,7 +63,7 @@ fn Batch.is_consistent(self, chosen: [Int]) -> Bool {
 }
 
 // The largest consistent import. Of several, it's the one with the earliest records.
-fn Batch.best_import(self) -> List<Int> {
+pub fn Batch.best_import(self) -> List<Int> {
   var subsets: List<List<Int>> = [[]]
   for index in 0..@records.size { subsets += subsets.map(subset => subset + [index]) }
   consistent = subsets.filter(subset => @is_consistent(subset))
@@ -72,12 +71,12 @@ fn Batch.best_import(self) -> List<Int> {
     else panic("importing nothing is consistent")
 }
 
-fn Batch.links_to_clear(self, accepted: [Int], index: Int) -> List<Cleared<Int>> {
+pub fn Batch.links_to_clear(self, accepted: [Int], index: Int) -> List<Cleared<Int>> {
   broken = @records[index].references.filter(link => not @resolves(accepted, link.target))
   broken.map(reference => Cleared { reference, held: @with_key(reference.target).first() })
 }
 
-fn Batch.is_true(self, accepted: [Int], step: Step<Int>) -> Bool {
+pub fn Batch.is_true(self, accepted: [Int], step: Step<Int>) -> Bool {
   record = @records[step.index]
   match step.cause {
     :invalid(problem) => record.problem == problem
@@ -103,7 +102,7 @@ fn Batch.is_unmet(self, accepted: [Int], record: Record<Int>, link: Reference<In
 }
 
 // The first fault that a record has whatever becomes of the others.
-fn Batch.own_fault(self, index: Int) -> Cause<Int>? {
+pub fn Batch.own_fault(self, index: Int) -> Cause<Int>? {
   record = @records[index]
   if record.key is some(key) and @is_disputed(key) { return :exists(key) }
   if record.problem is some(problem) { return :invalid(problem) }
@@ -159,7 +158,7 @@ fn Batch.reached_by(self, loss: Loss) -> List<Step<Int>> {
 }
 
 // The one cause that each record should be given, or none if it's accepted.
-fn Batch.causes(self) -> List<Cause<Int>?> {
+pub fn Batch.causes(self) -> List<Cause<Int>?> {
   var causes = List.filled_by(@records.size, index => @own_fault(index))
   var losses = List<Loss>(), done = 0
   @note_losses(causes, edit losses)
@@ -180,255 +179,4 @@ fn Batch.causes(self) -> List<Cause<Int>?> {
   }
 
   causes
-}
-
-fn expect_chosen_causes(batch: Batch, report: Report<Int>) {
-  given = report.verdicts.map(verdict => if verdict is :held(cause) { some(cause) } else { none })
-  expect given == batch.causes()
-}
-
-fn expect_true_chain(batch: Batch, accepted: [Int], report: Report<Int>, index: Int) {
-  var next: Int? = index
-  for step in report.chain(index) {
-    expect next == step.index and report.verdicts[step.index] == :held(step.cause)
-    expect batch.is_true(accepted, step)
-    next = match step.cause {
-      :depends(_, other) | :includes(_, other) | :goes_with(_, other) => other
-      :invalid(_) | :exists(_) | :duplicate(_, _) | :dangling(_) => none
-    }
-  }
-
-  expect next is none
-}
-
-fn expect_as_specified(batch: Batch) {
-  report = quarantine.check(batch.records, batch.existing, batch.duplicates)
-  accepted = batch.best_import()
-  expect report.verdicts.size == batch.records.size
-  expect_chosen_causes(batch, report)
-  for index, verdict in report.verdicts {
-    if accepted.has(index) {
-      expect verdict == :accepted(batch.links_to_clear(accepted, index))
-    } else {
-      expect_true_chain(batch, accepted, report, index)
-    }
-  }
-}
-
-// A record with a key of 0 or 1 or none, which may be invalid, and has at most one reference.
-fn tiny_records() -> List<Record<Int>> {
-  var links: List<List<Reference<Int>>> = [[]], records = List<Record<Int>>()
-  for target in 0..2 {
-    links.push([quarantine.required("link", target)])
-    links.push([quarantine.required("link", target, stand_in: 0)])
-    links.push([quarantine.optional("link", target)])
-    links.push([quarantine.part_of("link", target)])
-  }
-
-  for key in [none, some(0), some(1)] {
-    records.push(Record { key, problem: "bad" })
-    for references in links { records.push(Record { key, references }) }
-  }
-
-  records
-}
-
-test "every batch of three tiny records comes out as specified" {
-  set_time_limit(120s)
-  duplicates = each(Duplicates.all)
-  existing = if each(false, true) { Set.of([0]) } else { Set<Int>() }
-  choices = tiny_records()
-  for first in choices {
-    for second in choices {
-      for third in choices {
-        expect_as_specified(Batch { records: [first, second, third], existing, duplicates })
-      }
-    }
-  }
-}
-
-// There are about as many keys as records, so that loops, duplicates and gaps are all common.
-fn random_batch(edit rng: random.Rng, duplicates: Duplicates) -> Batch {
-  size = 1 + rng.below(8)
-  keys = 1 + rng.below(size + 1)
-  var records = List<Record<Int>>()
-  for index in 0..size {
-    var record = Record<Int> { key: if rng.below(2) == 0 { index % keys } else { rng.below(keys) } }
-    if rng.below(10) == 0 { record.key = none }
-    if rng.below(6) == 0 { record.problem = "problem {index}" }
-    for position in 0..rng.below(4) {
-      link = Reference {
-        field: "f{position}",
-        target: rng.below(keys),
-        is_required: rng.below(4) > 0,
-      }
-
-      record.references.push(link)
-    }
-
-    records.push(record)
-  }
-
-  Batch { records, existing: Set.of([rng.below(3 * keys)]), duplicates }
-}
-
-test "random batches come out as specified" (seed: u32, duplicates: Duplicates) {
-  var rng = random.new(seed)
-  for _ in 0..10 { expect_as_specified(random_batch(edit rng, duplicates)) }
-}
-
-// Turns about half of the required references into parts, and adds keys that only exist.
-fn with_parts(edit rng: random.Rng, take batch: Batch) -> Batch {
-  batch.existing.extend([-1, -2])
-  for edit record in batch.records {
-    for edit link in record.references {
-      if not link.is_required or rng.below(2) == 0 { continue }
-      target = if rng.below(4) == 0 { -1 - rng.below(2) } else { link.target }
-      link = quarantine.part_of(link.field, target)
-    }
-  }
-
-  batch
-}
-
-test "random batches with parts come out as specified" (seed: u32, duplicates: Duplicates) {
-  var rng = random.new(seed)
-  for _ in 0..10 {
-    batch = random_batch(edit rng, duplicates)
-    expect_as_specified(with_parts(edit rng, batch))
-  }
-}
-
-// Gives about half of the plain required references a stand-in. Half of those exist, and the rest
-// may also be missing, disputed, only in the batch or the target itself.
-fn with_stand_ins(edit rng: random.Rng, take batch: Batch) -> Batch {
-  existing = batch.existing.keys()
-  size = batch.records.size
-  for edit record in batch.records {
-    for edit link in record.references {
-      if not link.is_required or link.is_part or rng.below(2) == 0 { continue }
-      link.stand_in = if rng.below(2) == 0 { rng.choice(existing) } else { rng.below(size) }
-    }
-  }
-
-  batch
-}
-
-test "random batches with stand-ins come out as specified" (seed: u32, duplicates: Duplicates) {
-  var rng = random.new(seed)
-  for round in 0..10 {
-    var batch = random_batch(edit rng, duplicates)
-    if round % 2 == 0 { batch = with_parts(edit rng, batch) }
-    expect_as_specified(with_stand_ins(edit rng, batch))
-  }
-}
-
-// Few records are at fault and most require several others, so that rejection has far to go and
-// reaches a record by several ways. The first `keys` records have a key each, and the rest reuse
-// them.
-fn tangled_batch(edit rng: random.Rng, size: Int, keys: Int, duplicates: Duplicates) -> Batch {
-  var records = List<Record<Int>>()
-  for index in 0..size {
-    var record = Record<Int> { key: if index < keys { index } else { rng.below(keys) } }
-    if rng.below(10) == 0 { record.problem = "problem {index}" }
-    for position in 0..=rng.below(3) {
-      record.references.push(quarantine.required("f{position}", rng.below(keys + 1)))
-    }
-
-    records.push(record)
-  }
-
-  rng.shuffle(edit records)
-  Batch { records, existing: Set.of([rng.below(3 * keys)]), duplicates }
-}
-
-test "a tangled batch gives each record the cause that the rules choose" (
-  seed: u32,
-  duplicates: Duplicates,
-) {
-  var rng = random.new(seed)
-  for keys in [12, 18, 24] {
-    batch = tangled_batch(edit rng, 24, keys, duplicates)
-    expect_chosen_causes(batch, quarantine.check(batch.records, batch.existing, duplicates))
-  }
-}
-
-// Of a document's parts that have faults of their own, only the first may be named.
-fn expect_first_faulty_parts(batch: Batch, report: Report<Int>) {
-  for verdict in report.verdicts {
-    if verdict is :held(:includes(key, other) | :goes_with(key, other))
-        and batch.own_fault(other) is not none {
-      expect batch.parts_of(key).first_where(index => batch.own_fault(index) is not none) == other
-    }
-  }
-}
-
-test "so does a tangle of documents" (seed: u32, duplicates: Duplicates) {
-  var rng = random.new(seed)
-  for keys in [20, 22, 24] {
-    plain = tangled_batch(edit rng, 24, keys, duplicates)
-    batch = with_parts(edit rng, plain)
-    report = quarantine.check(batch.records, batch.existing, duplicates)
-    expect_chosen_causes(batch, report)
-    expect_first_faulty_parts(batch, report)
-  }
-}
-
-test "so does a tangle with stand-ins" (seed: u32, duplicates: Duplicates, has_parts: Bool) {
-  var rng = random.new(seed)
-  var batch = tangled_batch(edit rng, 24, 22, duplicates)
-  if has_parts { batch = with_parts(edit rng, batch) }
-  batch = with_stand_ins(edit rng, batch)
-  expect_chosen_causes(batch, quarantine.check(batch.records, batch.existing, duplicates))
-}
-
-test "where no key is shared, no chain goes a longer way round than it has to" (seed: u32) {
-  var rng = random.new(seed)
-  batch = tangled_batch(edit rng, 24, 24, :keep_first)
-  report = quarantine.check(batch.records, batch.existing)
-  for index, record in batch.records {
-    for link in record.references {
-      other = batch.with_key(link.target).first() else continue
-      if report.verdicts[other] is :held(_) and not batch.existing.has(link.target) {
-        expect 1 <= report.chain(index).size <= 1 + report.chain(other).size
-      }
-    }
-  }
-}
-
-// Each record requires one or two of the next few keys, so rejection has far to go from the last
-// ones, whose keys dangle. Some keys are shared, and a few records are invalid.
-fn deep_records(edit rng: random.Rng, size: Int) -> List<Record<Int>> {
-  var records = List<Record<Int>>()
-  for key in 0..size {
-    for _ in 0..if rng.below(40) == 0 { 2 } else { 1 } {
-      var record = Record<Int> { key, problem: if rng.below(100) == 0 { "bad" } else { none } }
-      for position in 0..=rng.below(2) {
-        record.references.push(quarantine.required("f{position}", key + 1 + rng.below(2)))
-      }
-
-      records.push(record)
-    }
-  }
-
-  rng.shuffle(edit records)
-  records
-}
-
-fn row(index: Size) -> Text { "row {index}" }
-
-test "however long its chain is, a record's explanation is short and ends at the root" (
-  seed: u32,
-  duplicates: Duplicates,
-) {
-  var rng = random.new(seed)
-  records = deep_records(edit rng, 80)
-  report = quarantine.check(records, Set(), duplicates)
-  for index in 0..records.size {
-    root = report.chain(index).last() else continue
-    sentence = report.explain(index, row)
-    expect sentence.size <= 600
-    expect sentence.contains(row(root.index))
-    expect sentence.ends_with(report.explain(root.index, row).trim_prefix(row(root.index)))
-  }
 }
