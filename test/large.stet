@@ -1,6 +1,6 @@
 // Runs batches of a million records through the package, in the shapes that would overflow the
 // stack or take quadratic time if rejection were spread carelessly.
-import quarantine { Duplicates, Record, Reference, optional, part_of, required }
+import quarantine { Duplicates, Record, Reference, Split, optional, part_of, required }
 
 const size = 1_000_000
 
@@ -15,6 +15,20 @@ fn mend(edit record: Record<Text>, link: Reference<Text>) {
   if link.stand_in is some(stand_in) { record.references.push(required(link.field, stand_in)) }
 }
 
+// Splits a batch, and prints how long that took.
+fn timed_split(
+  shape: Str,
+  take records: List<Record<Text>>,
+  existing: Set<Text>,
+  clear: fn(edit Record<Text>, Reference<Text>),
+  duplicates: Duplicates = :keep_first,
+) -> Split<Record<Text>, Text> {
+  start = Clock.monotonic()
+  parts = quarantine.split(records, existing, record => record, clear, duplicates)
+  Console.print("{shape}: {Clock.monotonic() - start}")
+  parts
+}
+
 // Splits a batch, and checks how many are accepted and how long the first record's chain is. Then
 // it explains every row that's held back, as the README's example does.
 fn run(
@@ -25,11 +39,8 @@ fn run(
   duplicates: Duplicates = :keep_first,
   existing: Set<Text> = Set(),
 ) {
-  start = Clock.monotonic()
-  parts = quarantine.split(records, existing, record => record, mend, duplicates)
-
+  parts = timed_split(shape, records, existing, mend, duplicates)
   steps = parts.report.chain(0).size
-  Console.print("{shape}: {Clock.monotonic() - start}")
   if parts.accepted.size != accepted or parts.held.size != size - accepted or steps != chain {
     panic("{shape}: {parts.accepted.size} accepted, {parts.held.size} held, a chain of {steps}")
   }
@@ -145,18 +156,11 @@ fn run_hub() {
   var records = List.filled_by(size, n => Record<Text> { key: key(n) })
   records[0].references = List.filled_by(size, n => optional("friend", key(n + 1)))
 
-  start = Clock.monotonic()
-  parts = quarantine.split(
-    records,
-    Set(),
-    record => record,
-    (edit record, link) => {
-      record.references.retain(reference => reference != link)
-      record.references.reverse()
-    },
-  )
+  parts = timed_split("one row with a million links", records, Set(), (edit record, link) => {
+    mend(edit record, link)
+    record.references.reverse()
+  })
 
-  Console.print("one row with a million links: {Clock.monotonic() - start}")
   if parts.accepted.size != size or parts.accepted[0].references.size != size - 1 {
     panic("the row with a million links should lose just one")
   }
@@ -166,15 +170,13 @@ fn run_hub() {
 fn run_merge() {
   row = Record { key: key(0), references: List.filled_by(size, n => or_walk_in("customer", n + 1)) }
 
-  start = Clock.monotonic()
-  parts = quarantine.split(
+  parts = timed_split(
+    "one row with a million links that merge",
     [row],
-    Set<Text>.of(["walk-in"]),
-    record => record,
+    Set.of(["walk-in"]),
     (edit record, link) => { record.references = [required(link.field, "walk-in")] },
   )
 
-  Console.print("one row with a million links that merge: {Clock.monotonic() - start}")
   :accepted(moved) = parts.report.verdicts[0] else panic("the row whose links merge should get in")
   if moved.size != size or parts.accepted[0].references.size != 1 {
     panic("a million moved links should all be listed, and leave just one")
