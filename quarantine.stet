@@ -5,6 +5,7 @@ pub module
 
 must not panic
 
+part src/clearing
 part src/documents
 part src/groups
 part src/report

@@ -192,17 +192,6 @@ proof fn part_is_queued<K: Key + Copy + Owned>(
   }
 }
 
-// Whether a record is in no document with one that's held back.
-spec fn is_apart<K: Key + Copy + Owned>(
-  records: [Record<K>],
-  verdicts: [Verdict<K>],
-  record: Record<K>,
-) -> Bool {
-  verdicts.size == records.size and every index, verdict in verdicts {
-    if verdict is :held(_) { not share_a_document(record, records[index]) }
-  }
-}
-
 // A whole that's held back leaves its group with none standing, which no standing part allows. And
 // a part that's held back takes its whole, or if there's none, the other parts.
 proof fn documents_fall_whole<K: Key + Copy + Owned>(
