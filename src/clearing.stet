@@ -37,6 +37,38 @@ BadClear is Shown {
   }
 }
 
+// The keys that a link may lead to, now that the batch has been checked.
+type SoundKeys<K: Key + Copy + Owned> {
+  accepted: Set<K>,
+  // This is borrowed, since it can be far larger than the batch.
+  existing: read Set<K>,
+  disputed: Set<K>,
+}
+
+fn SoundKeys.of(
+  records: [Record<K>],
+  existing: Set<K>,
+  duplicates: Duplicates,
+  verdicts: [Verdict<K>],
+) -> SoundKeys<K> {
+  require verdicts.size == records.size
+
+  SoundKeys {
+    accepted: accepted_keys(records, verdicts),
+    existing,
+    disputed: disputed_keys(records, existing, duplicates),
+  }
+}
+
+fn SoundKeys.is_sound(self, link: Reference<K>) -> Bool {
+  @accepted.has(link.target) or (@existing.has(link.target) and not @disputed.has(link.target))
+}
+
+// The key that a link should lead to after clearing, or none if it should be cleared.
+fn SoundKeys.destination(self, link: Reference<K>) -> K? {
+  if @is_sound(link) { link.target } else { link.stand_in }
+}
+
 fn accepted_keys<K: Key + Copy + Owned>(records: [Record<K>], verdicts: [Verdict<K>]) -> Set<K> {
   require verdicts.size == records.size
   claim every key: K {
@@ -75,27 +107,21 @@ fn clear_fault<K: Key + Copy + Owned>(
   before: Record<K>,
   cleared: [Cleared<K>],
   after: Record<K>,
-  existing: Set<K>,
-  disputed: Set<K>,
-  imported: Set<K>,
+  keys: SoundKeys<K>,
 ) -> ClearFault? {
-  proved require every link in cleared {
-    not is_sound(link.reference, existing, disputed, imported)
-  }
+  proved require every link in cleared { not keys.is_sound(link.reference) }
 
   claim (result is none)
     == (after.key == before.key
       and after.problem is none
       and has_same_documents(before, after)
-      and (every link in after.references { is_sound(link, existing, disputed, imported) })
+      and (every link in after.references { keys.is_sound(link) })
       and every link in before.references {
-        if is_sound(link, existing, disputed, imported) {
+        if keys.is_sound(link) {
           copies_of(before.references, link) <= copies_of(after.references, link)
         } else if link.stand_in is not none {
           is_at_stand_in(link, after.references)
-            and not strays(
-              before.references, after.references, link.field, existing, disputed, imported,
-            )
+            and not strays(before.references, after.references, link.field, keys)
         }
       })
 
@@ -106,24 +132,20 @@ fn clear_fault<K: Key + Copy + Owned>(
   }
 
   for reference in after.references {
-    if not is_sound(reference, existing, disputed, imported) {
-      return :left_dangling(reference.field)
-    }
+    if not keys.is_sound(reference) { return :left_dangling(reference.field) }
   }
 
   if not keeps_the_rest(before.references, cleared, after.references)
-      and dropped_link(before.references, after.references, existing, disputed, imported)
-        is some(link) {
+      and dropped_link(before.references, after.references, keys) is some(link) {
     return :dropped_sound_link(link.field)
   }
 
   if before.references.all(link => link.stand_in is none) { return none }
-  if misdirected_link(before.references, after.references, existing, disputed, imported)
-      is some(link) {
+  if misdirected_link(before.references, after.references, keys) is some(link) {
     return :moved_to_wrong_key(link.field)
   }
 
-  link = try dropped_moved_link(before.references, after.references, existing, disputed, imported)
+  link = try dropped_moved_link(before.references, after.references, keys)
   :dropped_moved_link(link.field)
 }
 
@@ -145,15 +167,6 @@ fn unmatched_part<K: Key + Copy + Owned>(record: Record<K>, other: Record<K>) ->
   }
 
   record.references.first_where(link => link.is_part and not keys.has(link.target))
-}
-
-fn is_sound<K: Key + Copy + Owned>(
-  link: Reference<K>,
-  existing: Set<K>,
-  disputed: Set<K>,
-  imported: Set<K>,
-) -> Bool {
-  imported.has(link.target) or (existing.has(link.target) and not disputed.has(link.target))
 }
 
 // Whether every link but the cleared ones is still there, in its old order. That's what most
@@ -195,14 +208,10 @@ fn keeps_the_rest<K: Key + Copy + Owned>(
 fn dropped_link<K: Key + Copy + Owned>(
   before: [Reference<K>],
   after: [Reference<K>],
-  existing: Set<K>,
-  disputed: Set<K>,
-  imported: Set<K>,
+  keys: SoundKeys<K>,
 ) -> Reference<K>? {
   claim (result is none) == every link in before {
-    if is_sound(link, existing, disputed, imported) {
-      copies_of(before, link) <= copies_of(after, link)
-    }
+    if keys.is_sound(link) { copies_of(before, link) <= copies_of(after, link) }
   }
 
   var unmatched = Map<(Text, K), Int>()
@@ -216,14 +225,14 @@ fn dropped_link<K: Key + Copy + Owned>(
 
   for at, link in before {
     invariant every other in before {
-      if is_sound(other, existing, disputed, imported) {
+      if keys.is_sound(other) {
         0
           <= (unmatched.get((other.field, other.target)) else 0)
           == copies_of(after, other) - copies_of(before[..at], other)
       }
     }
 
-    if not is_sound(link, existing, disputed, imported) { continue }
+    if not keys.is_sound(link) { continue }
     left = unmatched.get((link.field, link.target)) else 0
     if left <= 0 { return link }
     unmatched[(link.field, link.target)] = left - 1
@@ -232,27 +241,15 @@ fn dropped_link<K: Key + Copy + Owned>(
   none
 }
 
-// The key that a link should lead to after clearing, or none if it should be cleared.
-fn destination<K: Key + Copy + Owned>(
-  link: Reference<K>,
-  existing: Set<K>,
-  disputed: Set<K>,
-  imported: Set<K>,
-) -> K? {
-  if is_sound(link, existing, disputed, imported) { link.target } else { link.stand_in }
-}
-
 // Finds the first moved link whose field is left with a target that none of its links should have.
 fn misdirected_link<K: Key + Copy + Owned>(
   before: [Reference<K>],
   after: [Reference<K>],
-  existing: Set<K>,
-  disputed: Set<K>,
-  imported: Set<K>,
+  keys: SoundKeys<K>,
 ) -> Reference<K>? {
   claim (result is none) == every link in before {
-    if link.stand_in is not none and not is_sound(link, existing, disputed, imported) {
-      not strays(before, after, link.field, existing, disputed, imported)
+    if link.stand_in is not none and not keys.is_sound(link) {
+      not strays(before, after, link.field, keys)
     }
   }
 
@@ -260,14 +257,11 @@ fn misdirected_link<K: Key + Copy + Owned>(
   for at, link in before {
     invariant every other in after {
       intended.has((other.field, other.target)) == any each in before[..at] {
-        each.field == other.field
-          and destination(each, existing, disputed, imported) == other.target
+        each.field == other.field and keys.destination(each) == other.target
       }
     }
 
-    if destination(link, existing, disputed, imported) is some(key) {
-      intended.add((link.field, key))
-    }
+    if keys.destination(link) is some(key) { intended.add((link.field, key)) }
   }
 
   for at, link in after {
@@ -281,9 +275,7 @@ fn misdirected_link<K: Key + Copy + Owned>(
   }
 
   before.first_where(
-    link => link.stand_in is not none
-      and stray_fields.has(link.field)
-      and not is_sound(link, existing, disputed, imported)
+    link => link.stand_in is not none and stray_fields.has(link.field) and not keys.is_sound(link)
   )
 }
 
@@ -292,13 +284,11 @@ spec fn strays<K: Key + Copy + Owned>(
   before: [Reference<K>],
   after: [Reference<K>],
   field: Text,
-  existing: Set<K>,
-  disputed: Set<K>,
-  imported: Set<K>,
+  keys: SoundKeys<K>,
 ) -> Bool {
   any link in after {
     link.field == field and not any each in before {
-      each.field == field and destination(each, existing, disputed, imported) == link.target
+      each.field == field and keys.destination(each) == link.target
     }
   }
 }
@@ -310,22 +300,19 @@ proof fn strays_agree<K: Key + Copy + Owned>(
   existing: Set<K>,
   duplicates: Duplicates,
   verdicts: [Verdict<K>],
-  disputed: Set<K>,
-  imported: Set<K>,
+  keys: SoundKeys<K>,
   before: Record<K>,
   after: Record<K>,
 ) {
   require every link in before.references {
-    is_sound(link, existing, disputed, imported)
-      == resolves(records, existing, duplicates, verdicts, link.target)
+    keys.is_sound(link) == resolves(records, existing, duplicates, verdicts, link.target)
   }
 
   claim every link in before.references {
-    strays(before.references, after.references, link.field, existing, disputed, imported)
-      == any each in after.references {
-        each.field == link.field
-          and not is_intended(records, existing, duplicates, verdicts, before, each)
-      }
+    strays(before.references, after.references, link.field, keys) == any each in after.references {
+      each.field == link.field
+        and not is_intended(records, existing, duplicates, verdicts, before, each)
+    }
   }
 }
 
@@ -334,14 +321,10 @@ proof fn strays_agree<K: Key + Copy + Owned>(
 fn dropped_moved_link<K: Key + Copy + Owned>(
   before: [Reference<K>],
   after: [Reference<K>],
-  existing: Set<K>,
-  disputed: Set<K>,
-  imported: Set<K>,
+  keys: SoundKeys<K>,
 ) -> Reference<K>? {
   claim (result is none) == every link in before {
-    if link.stand_in is not none and not is_sound(link, existing, disputed, imported) {
-      is_at_stand_in(link, after)
-    }
+    if link.stand_in is not none and not keys.is_sound(link) { is_at_stand_in(link, after) }
   }
 
   var left = Set<(Text, K)>()
@@ -358,6 +341,6 @@ fn dropped_moved_link<K: Key + Copy + Owned>(
   before.first_where(
     link => link.stand_in is some(key)
       and not left.has((link.field, key))
-      and not is_sound(link, existing, disputed, imported)
+      and not keys.is_sound(link)
   )
 }

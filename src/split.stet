@@ -96,8 +96,7 @@ pub fn split<Row: Owned, K: Key + Copy + Owned>(
 
   records = rows.map(describe)
   report = check(records, existing, duplicates)
-  imported = accepted_keys(records, report.verdicts)
-  disputed = disputed_keys(records, existing, duplicates)
+  keys = SoundKeys.of(records, existing, duplicates, report.verdicts)
 
   prove every index, record in records {
     if report.verdicts[index] is :accepted(_) { is_apart(records, report.verdicts, record) }
@@ -121,9 +120,7 @@ pub fn split<Row: Owned, K: Key + Copy + Owned>(
         for link in cleared { clear(edit mended, link.reference) }
         after = describe(mended)
         prove every link in records[index].references {
-          if link.is_required and link.stand_in is none {
-            is_sound(link, existing, disputed, imported)
-          }
+          if link.is_required and link.stand_in is none { keys.is_sound(link) }
         }
 
         proof strays_agree(
@@ -131,13 +128,11 @@ pub fn split<Row: Owned, K: Key + Copy + Owned>(
           existing,
           duplicates,
           report.verdicts,
-          disputed,
-          imported,
+          keys,
           records[index],
           after,
         )
-        if clear_fault(records[index], cleared, after, existing, disputed, imported)
-            is some(fault) {
+        if clear_fault(records[index], cleared, after, keys) is some(fault) {
           // No row is refused that's fit to import. A claim can't say so, as it can't call `clear`.
           prove not is_fit(records, existing, duplicates, report.verdicts, index, after)
           fail BadClear { index, fault }
