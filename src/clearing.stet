@@ -64,6 +64,11 @@ fn SoundKeys.is_sound(self, link: Reference<K>) -> Bool {
   @accepted.has(link.target) or (@existing.has(link.target) and not @disputed.has(link.target))
 }
 
+// Whether one of an accepted row's links is to be moved to its stand-in.
+fn SoundKeys.is_moved(self, link: Reference<K>) -> Bool {
+  link.stand_in is not none and not @is_sound(link)
+}
+
 // The key that a link should lead to after clearing, or none if it should be cleared.
 fn SoundKeys.destination(self, link: Reference<K>) -> K? {
   if @is_sound(link) { link.target } else { link.stand_in }
@@ -103,6 +108,8 @@ fn disputed_keys<K: Key + Copy + Owned>(
   keys
 }
 
+// Finds what makes a row unfit to import, given its record `before` and `after` it was cleared. The
+// order of the tests is the faults' ranking in NOTES.md, since a caller is only told the first.
 fn clear_fault<K: Key + Copy + Owned>(
   before: Record<K>,
   cleared: [Cleared<K>],
@@ -140,13 +147,18 @@ fn clear_fault<K: Key + Copy + Owned>(
     return :dropped_sound_link(link.field)
   }
 
+  // The last two faults need a moved link, and looking for them builds sets. Most rows have no
+  // stand-in, so this spares them that.
   if before.references.all(link => link.stand_in is none) { return none }
   if misdirected_link(before.references, after.references, keys) is some(link) {
     return :moved_to_wrong_key(link.field)
   }
 
-  link = try dropped_moved_link(before.references, after.references, keys)
-  :dropped_moved_link(link.field)
+  if dropped_moved_link(before.references, after.references, keys) is some(link) {
+    return :dropped_moved_link(link.field)
+  }
+
+  none
 }
 
 // Finds the first link that makes `record` part of a key that `other` isn't part of.
@@ -155,6 +167,7 @@ fn unmatched_part<K: Key + Copy + Owned>(record: Record<K>, other: Record<K>) ->
     if link.is_part { is_part_of(other, link.target) }
   }
 
+  // A row that's in no document needs no set.
   if not record.references.any(link => link.is_part) { return none }
 
   var keys = Set<K>()
@@ -248,9 +261,7 @@ fn misdirected_link<K: Key + Copy + Owned>(
   keys: SoundKeys<K>,
 ) -> Reference<K>? {
   claim (result is none) == every link in before {
-    if link.stand_in is not none and not keys.is_sound(link) {
-      not strays(before, after, link.field, keys)
-    }
+    if keys.is_moved(link) { not strays(before, after, link.field, keys) }
   }
 
   var intended = Set<(Text, K)>(), stray_fields = Set<Text>()
@@ -274,8 +285,33 @@ fn misdirected_link<K: Key + Copy + Owned>(
     if not intended.has((link.field, link.target)) { stray_fields.add(link.field) }
   }
 
+  before.first_where(link => stray_fields.has(link.field) and keys.is_moved(link))
+}
+
+// Finds the first moved link whose field is left without its stand-in. One link there is enough for
+// all that move to it.
+fn dropped_moved_link<K: Key + Copy + Owned>(
+  before: [Reference<K>],
+  after: [Reference<K>],
+  keys: SoundKeys<K>,
+) -> Reference<K>? {
+  claim (result is none) == every link in before {
+    if keys.is_moved(link) { is_at_stand_in(link, after) }
+  }
+
+  var left = Set<(Text, K)>()
+  for at, link in after {
+    invariant every other in before {
+      if other.stand_in is some(key) {
+        left.has((other.field, key)) == is_at_stand_in(other, after[..at])
+      }
+    }
+
+    left.add((link.field, link.target))
+  }
+
   before.first_where(
-    link => link.stand_in is not none and stray_fields.has(link.field) and not keys.is_sound(link)
+    link => link.stand_in is some(key) and not left.has((link.field, key)) and keys.is_moved(link)
   )
 }
 
@@ -314,33 +350,4 @@ proof fn strays_agree<K: Key + Copy + Owned>(
         and not is_intended(records, existing, duplicates, verdicts, before, each)
     }
   }
-}
-
-// Finds the first moved link whose field is left without its stand-in. One link there is enough for
-// all that move to it.
-fn dropped_moved_link<K: Key + Copy + Owned>(
-  before: [Reference<K>],
-  after: [Reference<K>],
-  keys: SoundKeys<K>,
-) -> Reference<K>? {
-  claim (result is none) == every link in before {
-    if link.stand_in is not none and not keys.is_sound(link) { is_at_stand_in(link, after) }
-  }
-
-  var left = Set<(Text, K)>()
-  for at, link in after {
-    invariant every other in before {
-      if other.stand_in is some(key) {
-        left.has((other.field, key)) == is_at_stand_in(other, after[..at])
-      }
-    }
-
-    left.add((link.field, link.target))
-  }
-
-  before.first_where(
-    link => link.stand_in is some(key)
-      and not left.has((link.field, key))
-      and not keys.is_sound(link)
-  )
 }
