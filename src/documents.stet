@@ -165,33 +165,6 @@ spec fn keeps_documents<K: Key + Copy + Owned>(records: [Record<K>], causes: [Ca
   }
 }
 
-// A part that's held back is in the queue. If it shares its key, it has been there from the start,
-// and otherwise its group was lost with it.
-proof fn part_is_queued<K: Key + Copy + Owned>(
-  records: [Record<K>],
-  groups: Groups<K>,
-  start: Rejection<K>,
-  end: Rejection<K>,
-  index: Int,
-) {
-  require groups.fit(records), holds_ambiguous(records, start.causes)
-  require start.is_valid(groups.of_record), end.is_valid(groups.of_record), end.follows(start)
-  require every at, group in groups.of_record {
-    if start.standing[group] == 0 { start.queue.has(at) }
-  }
-
-  require 0 <= index < records.size, end.causes[index] is not none
-  require records[index].references.any(link => link.is_part)
-  claim end.queue.has(index)
-
-  group = groups.of_record[index]
-  if has_rival_before(records, index, records.size) {
-    prove every other in 0..records.size {
-      if groups.of_record[other] == group { start.causes[other] is not none }
-    }
-  }
-}
-
 // A whole that's held back leaves its group with none standing, which no standing part allows. And
 // a part that's held back takes its whole, or if there's none, the other parts.
 proof fn documents_fall_whole<K: Key + Copy + Owned>(
