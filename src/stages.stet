@@ -3,7 +3,8 @@ part of quarantine
 // The stages of `check`, in the order that it runs them. Spreading rejection, which comes before
 // `choose_keepers`, is in spread.stet.
 
-// Finds what's wrong with a record whatever becomes of the others.
+// Finds what's wrong with a record whatever becomes of the others. The order of the tests is the
+// causes' ranking in NOTES.md.
 fn own_fault<K: Key + Copy + Owned>(
   record: Record<K>,
   existing: Set<K>,
@@ -30,13 +31,13 @@ fn own_fault<K: Key + Copy + Owned>(
     }
   }
 
+  existing_key: read K? = if record.key is some(key) and existing.has(key) { key } else { none }
+
   // A dispute outranks a problem. Whoever deleted the record for its problem alone would send its
   // references to the existing one.
-  if record.key is some(key) and existing.has(key) {
-    if duplicates is :hold_all or record.problem is none { return :exists(key) }
-  }
-
+  if duplicates is :hold_all and existing_key is some(key) { return :exists(key) }
   if record.problem is some(problem) { return :invalid(problem) }
+  if existing_key is some(key) { return :exists(key) }
   for reference in record.references {
     if not needs_target(reference, existing, duplicates, groups) { continue }
     if not groups.of_key.has(reference.target) and not existing.has(reference.target) {
