@@ -186,8 +186,8 @@ pub fn check<K: Key + Copy + Owned>(
   groups = Groups.of(records)
   documents = Documents.of(records, groups)
   var faults = records.map(record => own_fault(record, existing, duplicates, groups))
-  hold_all_duplicates(records, duplicates, groups, documents.has_group, edit faults)
-  prove are_roots(records, existing, duplicates, faults)
+  hold_ambiguous_duplicates(records, duplicates, groups, documents.in_document, edit faults)
+  prove are_true_own_faults(records, existing, duplicates, faults)
   rejection = spread(records, existing, duplicates, groups, take documents.loose, faults)
   var causes = take rejection.causes
   proof documents_fall_whole(records, existing, duplicates, groups, causes)
@@ -209,7 +209,7 @@ pub fn check<K: Key + Copy + Owned>(
 
     verdicts.push(match causes[index] {
       some(cause) => :held(cause)
-      none => :accepted(links_to_clear(record, existing, duplicates, groups, keepers))
+      none => :accepted(links_to_clear_or_move(record, existing, duplicates, groups, keepers))
     })
   }
 

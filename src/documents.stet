@@ -3,7 +3,7 @@ part of quarantine
 // What the batch's parts add to its groups.
 type Documents<K: Key + Copy + Owned> {
   // Whether any record of each group is in a document, as a part or as its whole.
-  has_group: List<Bool>,
+  in_document: List<Bool>,
   loose: LooseParts<K>,
 }
 
@@ -12,50 +12,50 @@ type LooseParts<K: Key + Copy + Owned> = Map<K, List<Size>>
 
 fn Documents.of(records: [Record<K>], groups: Groups<K>) -> Documents<K> {
   proved require groups.fit(records)
-  claim marks_documents(records, groups, result.has_group)
+  claim marks_documents(records, groups, result.in_document)
   claim are_loose(records, result.loose)
   claim every index, record in records {
     lists_loose(record, index, groups, result.loose, record.references.size)
   }
 
-  var has_group = List.filled(records.size, false), loose = LooseParts<K>()
+  var in_document = List.filled(records.size, false), loose = LooseParts<K>()
   for index, record in records {
-    invariant marks_only_documents(records, groups, has_group)
+    invariant marks_only_documents(records, groups, in_document)
     invariant every at in 0..index {
-      marks_parts(records[at], at, groups, has_group, records[at].references.size)
+      marks_parts(records[at], at, groups, in_document, records[at].references.size)
     }
 
     for link in record.references {
       if not link.is_part { continue }
-      has_group[groups.of_record[index]] = true
+      in_document[groups.of_record[index]] = true
       match groups.of_key.get(link.target) {
-        some(whole) => has_group[whole] = true
+        some(whole) => in_document[whole] = true
         none => loose.get_or_insert(link.target, []).push(index)
       }
     }
   }
 
-  Documents { has_group, loose }
+  Documents { in_document, loose }
 }
 
 // Whether just the keys that touch a document have their groups marked.
 spec fn marks_documents<K: Key + Copy + Owned>(
   records: [Record<K>],
   groups: Groups<K>,
-  has_group: [Bool],
+  in_document: [Bool],
 ) -> Bool {
-  has_group.size == records.size and every key, group in groups.of_key {
-    group < has_group.size and has_group[group] == touches_document(records, key)
+  in_document.size == records.size and every key, group in groups.of_key {
+    group < in_document.size and in_document[group] == touches_document(records, key)
   }
 }
 
 spec fn marks_only_documents<K: Key + Copy + Owned>(
   records: [Record<K>],
   groups: Groups<K>,
-  has_group: [Bool],
+  in_document: [Bool],
 ) -> Bool {
-  has_group.size == records.size and every key, group in groups.of_key {
-    group < has_group.size and if has_group[group] { touches_document(records, key) }
+  in_document.size == records.size and every key, group in groups.of_key {
+    group < in_document.size and if in_document[group] { touches_document(records, key) }
   }
 }
 
@@ -64,14 +64,14 @@ spec fn marks_parts<K: Key + Copy + Owned>(
   record: Record<K>,
   index: Int,
   groups: Groups<K>,
-  has_group: [Bool],
+  in_document: [Bool],
   count: Int,
 ) -> Bool {
   every position, link in record.references {
     if position < count and link.is_part {
       groups.of_record.get(index) is some(own)
-        and has_group.get(own) == true
-        and if groups.of_key.get(link.target) is some(whole) { has_group.get(whole) == true }
+        and in_document.get(own) == true
+        and if groups.of_key.get(link.target) is some(whole) { in_document.get(whole) == true }
     }
   }
 }

@@ -26,7 +26,7 @@ fn spread<K: Key + Copy + Owned>(
   take loose: LooseParts<K>,
   take faults: List<Cause<K>?>,
 ) -> Rejection<K> {
-  proved require groups.fit(records), are_faults(faults), holds_ambiguous(records, faults)
+  proved require groups.fit(records), has_not_spread(faults), holds_ambiguous(records, faults)
   proved require has_standing_parts(records, groups, loose, faults)
   claim terminates
   claim result.is_valid(groups.of_record)
@@ -79,7 +79,7 @@ fn spread<K: Key + Copy + Owned>(
 
 // Starts from the records' own faults.
 fn Rejection.start(group_of: [Size], take causes: List<Cause<K>?>) -> Rejection<K> {
-  proved require group_of.size == causes.size, are_firsts(group_of), are_faults(causes)
+  proved require group_of.size == causes.size, are_firsts(group_of), has_not_spread(causes)
   claim result.is_valid(group_of) and result.causes == old causes
   claim every index, group in group_of {
     if result.standing[group] == 0 { result.queue.has(index) }
@@ -234,8 +234,8 @@ fn count_standing<K: Key + Copy + Owned>(group_of: [Size], causes: [Cause<K>?]) 
 
 // The rest of this file is for the proofs, and isn't compiled.
 
-// Whether no cause names a record that its own fell with.
-spec fn are_faults<K: Key + Copy + Owned>(causes: [Cause<K>?]) -> Bool {
+// Whether no record has yet fallen with another.
+spec fn has_not_spread<K: Key + Copy + Owned>(causes: [Cause<K>?]) -> Bool {
   every found in causes {
     if found is some(cause) { named_by(cause) is none }
   }

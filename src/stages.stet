@@ -51,7 +51,7 @@ fn own_fault<K: Key + Copy + Owned>(
 // Holds back every record that shares its key, or with `:keep_first`, just where one of them is in
 // a document. The first of a group names the second as the other record, and the rest name the
 // first.
-fn hold_all_duplicates<K: Key + Copy + Owned>(
+fn hold_ambiguous_duplicates<K: Key + Copy + Owned>(
   records: [Record<K>],
   duplicates: Duplicates,
   groups: Groups<K>,
@@ -111,7 +111,8 @@ fn choose_keepers<K: Key + Copy + Owned>(
   keepers
 }
 
-fn links_to_clear<K: Key + Copy + Owned>(
+// Lists an accepted record's links that lead nowhere.
+fn links_to_clear_or_move<K: Key + Copy + Owned>(
   record: Record<K>,
   existing: Set<K>,
   duplicates: Duplicates,
@@ -198,7 +199,7 @@ spec fn only_adds_duplicates<K: Key + Copy + Owned>(
 }
 
 // Whether each cause is true, and doesn't rest on another record's verdict.
-spec fn are_roots<K: Key + Copy + Owned>(
+spec fn are_true_own_faults<K: Key + Copy + Owned>(
   records: [Record<K>],
   existing: Set<K>,
   duplicates: Duplicates,

@@ -32,7 +32,7 @@ fn expect_as_specified(batch: Batch) {
   expect_chosen_causes(batch, report)
   for index, verdict in report.verdicts {
     if accepted.has(index) {
-      expect verdict == :accepted(batch.links_to_clear(accepted, index))
+      expect verdict == :accepted(batch.links_to_clear_or_move(accepted, index))
     } else {
       expect_true_chain(batch, accepted, report, index)
     }

@@ -71,7 +71,7 @@ pub fn Batch.best_import(self) -> List<Int> {
     else panic("importing nothing is consistent")
 }
 
-pub fn Batch.links_to_clear(self, accepted: [Int], index: Int) -> List<Cleared<Int>> {
+pub fn Batch.links_to_clear_or_move(self, accepted: [Int], index: Int) -> List<Cleared<Int>> {
   broken = @records[index].references.filter(link => not @resolves(accepted, link.target))
   broken.map(reference => Cleared { reference, held: @with_key(reference.target).first() })
 }
