@@ -96,7 +96,10 @@ fn expect_first_faulty_parts(batch: Batch, report: Report<Int>) {
   }
 }
 
-test "so does a tangle of documents" (seed: u32, duplicates: Duplicates) {
+test "a tangle of documents gives each record the cause that the rules choose" (
+  seed: u32,
+  duplicates: Duplicates,
+) {
   var rng = random.new(seed)
   for keys in [20, 22, 24] {
     plain = tangled_batch(edit rng, 24, keys, duplicates)
@@ -107,7 +110,11 @@ test "so does a tangle of documents" (seed: u32, duplicates: Duplicates) {
   }
 }
 
-test "so does a tangle with stand-ins" (seed: u32, duplicates: Duplicates, has_parts: Bool) {
+test "a tangle with stand-ins gives each record the cause that the rules choose" (
+  seed: u32,
+  duplicates: Duplicates,
+  has_parts: Bool,
+) {
   var rng = random.new(seed)
   var batch = tangled_batch(edit rng, 24, 22, duplicates)
   if has_parts { batch = with_parts(edit rng, batch) }

@@ -12,15 +12,15 @@ fn gift() -> Reference<Text> { optional("gift", "g1") }
 
 // Keys, problems and sound links
 
-test "a link may be replaced by one that resolves" {
-  stand_in = each("di", "eve")
+test "a broken optional link may be replaced by one that resolves" {
+  replacement = each("di", "eve")
   parts = quarantine.split(people(), existing(), describe, (edit person, link) => {
     for edit friend in person.friends {
-      if friend == link.target { friend = stand_in }
+      if friend == link.target { friend = replacement }
     }
   })
 
-  expect parts.accepted[0].friends == [stand_in, "di", stand_in, "eve"]
+  expect parts.accepted[0].friends == [replacement, "di", replacement, "eve"]
 }
 
 test "a clear may put the remaining links in another order" {
@@ -72,7 +72,7 @@ test "a clear that also takes out a sound friend is refused" {
   }) fails BadClear { index: 1, fault: :dropped_sound_link("friend") }
 }
 
-test "a clear that takes out, redirects or moves a required link is refused" {
+test "a clear that takes out a sound required link, or gives it another target or field, is refused" {
   boss: Text? = each(none, "di")
   expect quarantine.split(people(), existing(), describe, (edit person, link) => {
     unfriend(edit person, link)

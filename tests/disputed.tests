@@ -66,7 +66,7 @@ test "an update that's described without a key disputes nothing" {
   expect quarantine.check(records, just_c7(), :hold_all).verdicts == [:accepted([]), :accepted([])]
 }
 
-test "a dangling reference and a shared key both rank above a disputed key" {
+test "a dangling reference and a shared key both rank above requiring a disputed key" {
   to_nothing: Reference<Text> = required("product", "p1")
   records = [keyed("c7"), keyed("o1", [to_c7(), to_nothing]), keyed("o1", [to_c7()])]
   expect quarantine.check(records, just_c7(), :hold_all).verdicts[1..]

@@ -95,7 +95,7 @@ test "rejection climbs through parts of parts, and spreads from the whole as usu
   expect report.explain(4, line, max_links: 2) == "{start} ultimately requires {end}"
 }
 
-test "a key that's shared in documents holds each of them back, and other keys are as before" {
+test "a key that's shared in documents holds them all back, and one outside may still be kept" {
   records = [
     keyed("o1"),
     keyed("o1"),

@@ -51,7 +51,7 @@ test "a reference whose stand-in doesn't exist is a plain required one" {
     == `line 1 requires "c9" as its customer, which doesn't exist`
 }
 
-test "so is one whose stand-in is only in the batch" {
+test "a reference whose stand-in is only in the batch is a plain required one" {
   rows = nameless_sale() + [keyless([or_walk_in("c9")]), keyed("walk-in")]
   parts = parted(rows, [], each(Duplicates.all))
   expect parts.accepted == [keyed("walk-in")]
@@ -59,7 +59,7 @@ test "so is one whose stand-in is only in the batch" {
   expect parts.report.verdicts[4] == :held(:dangling(or_walk_in("c9")))
 }
 
-test "so is one whose stand-in is disputed" {
+test "a reference whose stand-in is disputed is a plain required one" {
   rows = [keyed("walk-in"), keyless([or_walk_in("c9")]), keyless([or_walk_in("walk-in")])]
   expect parted(rows, ["walk-in"], :hold_all).report.verdicts == [
     :held(:exists("walk-in")),

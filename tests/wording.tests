@@ -52,7 +52,7 @@ Sku is Shown {
   fn text(self) -> Text { "SKU {@code}" }
 }
 
-test "a distinct Text is quoted too" {
+test "a key that's a distinct Text is quoted" {
   expect missing_boss(UserId("Ann ")) == `line 1 requires "Ann " as its boss, which doesn't exist`
 }
 
@@ -135,7 +135,7 @@ fn expect_written_exactly(text: Text) {
 
 test "any text is written exactly, and on one line" (text: Text) { expect_written_exactly(text) }
 
-test "so is each control character, each separator and their neighbors" {
+test "control characters, separators and their neighbors are written exactly, and on one line" {
   for code in List.filled_by(0x100, n => n) + List.filled_by(0x10, n => 0x2020 + n) {
     c = Char.of(u32(code)) else panic("none of these is a surrogate")
     expect_written_exactly("{c}é{c}{c}")
