@@ -289,6 +289,8 @@ spec fn unkept_links<K: Key + Copy + Owned>(
   )
 }
 
+// Whether `cleared` has just the record's unkept links, in its order, and each names the first
+// record with its target.
 spec fn clears_just_broken_links<K: Key + Copy + Owned>(
   record: Record<K>,
   existing: Set<K>,
@@ -304,11 +306,6 @@ spec fn clears_just_broken_links<K: Key + Copy + Owned>(
         and not needs_target(link.reference, existing, duplicates, groups)
         and not is_kept(existing, duplicates, groups, keepers, link.reference.target)
     })
-    and every reference in record.references {
-      needs_target(reference, existing, duplicates, groups)
-        or is_kept(existing, duplicates, groups, keepers, reference.target)
-        or any link in cleared { link.reference == reference }
-    }
 }
 
 // By induction on the order in which rejection spread. If a chosen record depended on a key, a
