@@ -72,7 +72,7 @@ test "a clear that also takes out a sound friend is refused" {
   }) fails BadClear { index: 1, fault: :dropped_sound_link("friend") }
 }
 
-test "a clear that takes out a sound required link, or gives it another target or field, is refused" {
+test "a clear that takes out a sound required link, or changes its target or field, is refused" {
   boss: Text? = each(none, "di")
   expect quarantine.split(people(), existing(), describe, (edit person, link) => {
     unfriend(edit person, link)
